@@ -1,0 +1,104 @@
+// A case is a ruined shirt, with what's known about it. The only way to make one is `Case.of`, so
+// every case that the page can show keeps the claims below.
+import ./findings { Finding, examine, findings_are_true }
+import ./links { Link, is_order_of }
+import ./poses { Panel, Pose }
+import ./reasoning { deduce }
+import ./shirt { Shirt, cloth_after }
+import ./testimony { Statement }
+
+pub type Case {
+  truth: List<Pose>,
+  // These are in alphabetical order, so that they give nothing away.
+  pub readonly poses: List<Pose>,
+  pub readonly has_waistcoat: Bool,
+  pub readonly statements: List<Statement>,
+}
+  claim is_order_of(@truth, @poses)
+  // Exactly one order fits what's shown.
+  claim every statement in @statements { statement.link().holds_in(@truth) }
+  claim every theory: List<Pose> {
+    if is_order_of(theory, @poses) and looks_alike(theory, @truth, @has_waistcoat) {
+      theory == @truth or @statements.any(statement => not statement.link().holds_in(theory))
+    }
+  }
+  // With the waistcoat off, as it is after a performance, no wrong theory leaves the same shirt.
+  claim every theory: List<Pose> {
+    if is_order_of(theory, @poses) and looks_alike(theory, @truth, false) { theory == @truth }
+  }
+
+spec fn looks_alike(theory: [Pose], truth: [Pose], has_waistcoat: Bool) -> Bool {
+  every panel: Panel {
+    (has_waistcoat and panel.is_under_waistcoat)
+      or cloth_after(theory, panel) == cloth_after(truth, panel)
+  }
+}
+
+// Returns none unless reasoning leads to the truth, both from what's shown and from the bare shirt.
+pub fn Case.of(truth: [Pose], has_waistcoat: Bool = false, statements: [Statement] = []) -> Case? {
+  poses = truth.sorted_by(pose => pose.title)
+  if not is_order_of(truth, poses) { return none }
+  if not statements.all(statement => statement.link().holds_in(truth)) { return none }
+  if not can_deduce(truth, poses, has_waistcoat, statements) { return none }
+  if not can_deduce(truth, poses, false, []) { return none }
+
+  Case { truth, poses, has_waistcoat, statements }
+}
+
+fn can_deduce(truth: [Pose], poses: [Pose], has_waistcoat: Bool, statements: [Statement]) -> Bool {
+  claim every theory: List<Pose> {
+    if result and is_order_of(theory, poses) and looks_alike(theory, truth, has_waistcoat) {
+      theory == truth or statements.any(statement => not statement.link().holds_in(theory))
+    }
+  }
+
+  links = links_shown(truth, poses, has_waistcoat) + statements.map(statement => statement.link())
+  deduce(poses, links) == truth
+}
+
+fn links_shown(truth: [Pose], poses: [Pose], has_waistcoat: Bool) -> List<Link> {
+  claim every theory: List<Pose> {
+    if is_order_of(theory, poses) and looks_alike(theory, truth, has_waistcoat) {
+      result.all(link => link.holds_in(theory))
+    }
+  }
+
+  findings = findings_shown(truth, poses, has_waistcoat)
+  prove every theory: List<Pose> {
+    every finding in findings {
+      if is_order_of(theory, poses) and looks_alike(theory, truth, has_waistcoat) {
+        finding.link(poses).holds_in(theory)
+      }
+    }
+  } by {
+    findings_are_true(finding, theory, poses)
+  }
+
+  findings.map(finding => finding.link(poses))
+}
+
+fn findings_shown(truth: [Pose], poses: [Pose], has_waistcoat: Bool) -> List<Finding> {
+  claim every finding in result {
+    not (has_waistcoat and finding.panel.is_under_waistcoat)
+      and finding.is_on(cloth_after(truth, finding.panel), poses)
+  }
+
+  Panel.all
+    .filter(panel => not (has_waistcoat and panel.is_under_waistcoat))
+    .flat_map(panel => examine(cloth_after(truth, panel), panel, poses))
+}
+
+pub fn Case.evidence(self) -> Shirt { Shirt(@truth) }
+
+pub fn Case.hides(self, panel: Panel) -> Bool { @has_waistcoat and panel.is_under_waistcoat }
+
+// The panels on which a theory's shirt differs from the evidence.
+pub fn Case.differences(self, theory: [Pose]) -> List<Panel> {
+  claim every panel: Panel {
+    result.has(panel) == (cloth_after(theory, panel) != cloth_after(@truth, panel))
+  }
+
+  claim if is_order_of(theory, @poses) { result.is_empty() == (theory == @truth) }
+
+  Panel.all.filter(panel => cloth_after(theory, panel) != cloth_after(@truth, panel))
+}
