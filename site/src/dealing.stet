@@ -1,0 +1,40 @@
+// Makes up cases from a seed. This only proposes them, and `Case.of` decides which are fair.
+import random { Rng }
+import ./case { Case }
+import ./poses { Pose }
+import ./testimony { Statement, Witness }
+
+// A case of this many poses, whose cards don't begin in the right order.
+pub fn deal(seed: Int, size: Size, has_waistcoat: Bool) -> Case {
+  require 3 <= size <= 8
+
+  var rng = random.new(seed)
+  loop {
+    truth = rng.sample(Pose.all, size)
+    bare = Case.of(truth) else continue
+    if bare.poses == truth { continue }
+    if not has_waistcoat { return bare }
+
+    statements = Witness.all.filter_map(witness => question(witness, truth, edit rng))
+    case = with_fewest(truth, statements) else continue
+    if not case.statements.is_empty() { return case }
+  }
+}
+
+// One of the true things that this witness could say.
+fn question(witness: Witness, truth: [Pose], edit rng: Rng) -> Statement? {
+  all = truth.flat_map(first => truth.map(second => Statement(witness, first, second)))
+  rng.choice(all.filter(statement => statement.link().holds_in(truth)))
+}
+
+// Puts him in the waistcoat, and sends home each witness that the case can do without.
+fn with_fewest(truth: [Pose], statements: [Statement]) -> Case? {
+  var case = try Case.of(truth, true, statements)
+  for spare in statements {
+    if Case.of(truth, true, case.statements.filter(other => other != spare)) is some(leaner) {
+      case = leaner
+    }
+  }
+
+  case
+}
