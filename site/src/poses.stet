@@ -34,11 +34,11 @@ pub const trapeze = Pose.bat
 pub table rumples(pose: Pose, panel: Panel) -> Bool {
   :owl        | :left_shoulder or :right_shoulder or :yoke => true
   :teapot     | :collar or :right_cuff or :front        => true
-  :pretzel    | :left_cuff or :paunch or :back          => true
+  :pretzel    | :collar or :left_cuff or :paunch        => true
   :archer     | :right_shoulder or :right_cuff or :back => true
   :flamingo   | :left_cuff or :paunch or :tail          => true
   :limbo      | :yoke or :back or :tail                 => true
-  :magistrate | :collar or :front or :tail              => true
+  :magistrate | :front or :back or :tail                => true
   :scorpion   | :right_shoulder or :left_cuff or :right_cuff => true
   :concertina | :left_shoulder or :front or :paunch     => true
   :bat        | :collar or :left_shoulder or :yoke      => true
