@@ -11,8 +11,8 @@ pub fn contortion(pose: Pose, stroke: F64 = 0.0) -> Stance {
   handle = stance.iron.point(0, -22)
   match pose {
     :scorpion => stance.left_leg.foot = handle
-    :owl | :bat => stance.reach_for(:right, handle, -1)
-    :teapot | :archer | :magistrate | :concertina => stance.reach_for(:right, handle, 1)
+    :bat => stance.reach_for(:right, handle, -1)
+    :owl | :teapot | :archer | :magistrate | :concertina => stance.reach_for(:right, handle, 1)
     :flamingo => stance.reach_for(:left, handle, 1)
     :pretzel | :limbo => stance.reach_for(:left, handle, -1)
   }
@@ -59,7 +59,7 @@ fn body(pose: Pose) -> Stance {
       lean: -5,
       bend: -6,
       head_tilt: 12,
-      right_arm: Arm(-112, -32),
+      right_arm: Arm(165, -100),
       left_leg: Leg(108, -108, 4, -66),
       right_leg: Leg(-14, -68, -12, -8),
     }
@@ -68,7 +68,7 @@ fn body(pose: Pose) -> Stance {
       lean: -56,
       bend: -28,
       head_tilt: -12,
-      right_arm: Arm(140, 172),
+      right_arm: Arm(118, 176),
       left_leg: Leg(170, -125, 160, -8),
       right_leg: Leg(118, -72, 84, -8),
     }
@@ -84,8 +84,9 @@ fn body(pose: Pose) -> Stance {
       lean: 172,
       bend: 8,
       left_arm: Arm(100, 86),
-      right_arm: Arm(15, -20),
-      left_leg: Leg(-115, -325, 0, 0),
+      right_arm: Arm(25, -50),
+      irons_by_foot: true,
+      left_leg: Leg(-130, -290, 0, 0),
       right_leg: Leg(50, -400, -40, -428),
     }
     :concertina => Stance {

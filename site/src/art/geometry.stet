@@ -14,6 +14,8 @@ pub fn Point.angle_to(self, other: Point) -> F64 { (other.y - @y).atan2(other.x 
 
 pub fn Point.svg(self) -> Text { "{@x.to_fixed(1)} {@y.to_fixed(1)}" }
 
+pub fn polygon(points: [Point]) -> Text { "M{points.map(point => point.svg()).join("L")}Z" }
+
 // A place and a direction, from which one part of the body is drawn.
 pub data Frame { origin: Point, angle: F64 }
 

@@ -34,6 +34,7 @@ pub data Stance {
   right_leg: Leg = Leg(-28, -68, -26, -8),
   // This arm is drawn over the other.
   near_arm: Side = :right,
+  irons_by_foot: Bool = false,
   iron: Frame = Frame { origin: Point(-196, -160), angle: 0.0 },
   // How far the trapeze has been let down, from 0 to 1.
   trapeze: F64 = 0.0,
@@ -111,6 +112,7 @@ pub fn Stance.toward(self, next: Stance, part: F64) -> Stance {
     left_leg: @left_leg.toward(next.left_leg, part),
     right_leg: @right_leg.toward(next.right_leg, part),
     near_arm: if part < 0.5 { @near_arm } else { next.near_arm },
+    irons_by_foot: if part < 0.5 { @irons_by_foot } else { next.irons_by_foot },
     iron: Frame {
       origin: Point(carried.x, carried.y - 640.0 * part * (1.0 - part)),
       angle: mix(@iron.angle, next.iron.angle + 360.0, part),
