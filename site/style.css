@@ -15,8 +15,80 @@
   --navy: #22345c;
   --pencil: #1558d6;
   --skin: #f1c29c;
+  --shadow: 3px 3px 0 #3d070c;
   --radius: 3px;
   --font-sans: "Iowan Old Style", "Palatino Linotype", Palatino, Georgia, "Liberation Serif", serif;
   --font-heading: Rockwell, "Rockwell Nova", Superclarendon, "DejaVu Serif", Georgia, serif;
   --font-size: 16px;
+}
+
+body {
+  background: repeating-linear-gradient(90deg, var(--red) 0 4rem, #99171e 4rem 8rem);
+  color: var(--ink);
+  line-height: 1.3;
+}
+
+.hoarding {
+  display: flex;
+  flex-direction: column;
+  gap: 0.6rem;
+  max-width: 96rem;
+  min-height: min(100dvh, 66rem);
+  margin: auto;
+  padding: 0.6rem 1rem 1rem;
+}
+
+/* A piece of the assessor's paperwork. */
+.sheet {
+  display: flex;
+  flex-direction: column;
+  gap: 0.5rem;
+  padding: 0.75rem 0.9rem;
+  border: 2px solid var(--ink);
+  background: var(--paper);
+  box-shadow: var(--shadow);
+}
+
+.sheet p { margin: 0; }
+
+h2 {
+  margin: 0;
+  color: var(--red);
+  font-size: 0.88rem;
+  font-weight: bold;
+  letter-spacing: 0.08em;
+  text-transform: uppercase;
+}
+
+button:where(:not([role="tab"], .plain, .link, .sortable-handle)), .button {
+  border: 2px solid var(--ink);
+  background: var(--paper);
+  box-shadow: 2px 2px 0 var(--ink);
+  color: var(--ink);
+  font: bold 0.82rem var(--font-heading);
+
+  &:hover { background: var(--linen); }
+  &:active { box-shadow: none; translate: 2px 2px; }
+  &.primary { background: var(--gold); letter-spacing: 0.04em; text-transform: uppercase; }
+  &.primary:hover { background: #ffd96e; }
+}
+
+.panel-tabs { display: flex; flex: none; flex-wrap: wrap; gap: 3px; overflow: visible; border: 0; box-shadow: none; }
+
+.panel-tabs [role="tab"] {
+  flex: auto;
+  height: auto;
+  min-height: 1.7rem;
+  padding: 0 0.45rem;
+  border: 1px solid var(--faded-ink);
+  border-radius: 2px;
+  box-shadow: none;
+  color: var(--ink);
+  font-size: 0.92rem;
+
+  &[aria-selected="true"] { border-color: var(--pencil); background: var(--pencil); color: white; }
+}
+
+@media (prefers-reduced-motion: reduce) {
+  * { animation: none !important; }
 }

@@ -1,17 +1,12 @@
-import ./art/contortions { contortion }
-import ./art/man { Costume, Man }
-import ./art/ring { Ring }
-import ./art/stance { Stance }
-import ./rules/bills { bill }
-import ./rules/poses { Pose }
-import ./rules/shirt { Shirt }
+import router
+import ./rules/bills { BillNumber }
+import ./screens/assessment { Assessment }
+
+// The address says which bill is open, so that Back works and a bill can be sent to a friend.
+fn open_bill() -> BillNumber? { BillNumber.of(try (try router.query("bill")).to_int()) }
 
 view Page() {
-  <main style.display="grid" style.grid-template-columns="repeat(5, 1fr)">
-    for pose in Pose.all {
-      <Ring label="The {pose.title}">
-        <Man stance={contortion(pose)} costume={Costume { shirt: Shirt([pose]) }}/>
-      </Ring>
-    }
-  </main>
+  number: BillNumber = open_bill() else 1
+
+  <div class="hoarding"><Assessment number={number} key={number}/></div>
 }

@@ -16,15 +16,15 @@ pub table chalk(pose: Pose) -> Literal {
 }
 
 // From the hottest iron to the coolest. Eight poses and a trapeze reach the last of them.
-pub table Shade | title: Str | color: Literal {
-  charcoal      | "Charcoal" | "#1c1412"
-  treacle       | "Treacle"  | "#401f12"
-  mahogany      | "Mahogany" | "#652c12"
-  gravy         | "Gravy"    | "#834218"
-  kipper        | "Kipper"   | "#a25a1d"
-  toast         | "Toast"    | "#bc782c"
-  ginger        | "Ginger"   | "#d19745"
-  biscuit       | "Biscuit"  | "#e0b46a"
-  custard       | "Custard"  | "#ebcf8f"
-  rumour        | "Rumour"   | "#f2e3b8"
+pub table Shade | color: Literal {
+  charcoal      | "#1c1412"
+  treacle       | "#401f12"
+  mahogany      | "#652c12"
+  gravy         | "#834218"
+  kipper        | "#a25a1d"
+  toast         | "#bc782c"
+  ginger        | "#d19745"
+  biscuit       | "#e0b46a"
+  custard       | "#ebcf8f"
+  rumour        | "#f2e3b8"
 }

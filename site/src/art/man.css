@@ -12,4 +12,4 @@
 .hose { fill: none; stroke: var(--paper); stroke-width: 26; }
 .stripes { stroke: var(--red); stroke-dasharray: 11 11; stroke-linecap: butt; }
 .untouchable { pointer-events: none; }
-.ring { fill: none; stroke: var(--pencil); stroke-width: 6; }
+.ring { fill: none; stroke: var(--pencil); stroke-width: 5; }

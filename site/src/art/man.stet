@@ -45,7 +45,15 @@ pub view Man(stance: Stance, costume: Costume, on.pick: Panel) {
     </g>
     <Sleeve stance={stance} side={stance.near_arm} costume={costume} on.pick={on.pick(value)}/>
     if stance.irons_by_foot { <Tights stance={stance} side={:left}/> }
-    <g class="untouchable" transform={stance.iron.svg()}><Iron/></g>
+    <g class="untouchable" transform="{stance.iron.svg()} scale(-1 1)"><Iron/></g>
+    for panel in costume.ringed if panel.shows_from(is_behind: not @is_facing) {
+      <path
+        class="ring untouchable"
+        data-ringed={panel.name}
+        transform={stance.panel(panel).svg()}
+        d={outline(panel, 0)}
+      />
+    }
   </g>
 }
 
@@ -74,18 +82,21 @@ view Sleeve(stance: Stance, side: Side, costume: Costume, on.pick: Panel) {
 view Piece(panel: Panel, costume: Costume, on.pick) {
   live is_covered = costume.has_waistcoat and panel.is_under_waistcoat
   live shown = if @is_covered { Cloth {} } else { costume.shirt.cloth(panel) }
-  live edge = outline(panel, @shown.creases.size)
 
   patch = patch_of(panel)
 
-  <g class="piece" data-panel={panel.name} on.click={on.pick()}>
-    <path class="linen" class.rumpled={not @shown.creases.is_empty()} d={@edge}/>
+  // The keyboard reaches each panel by the tabs above the glass.
+  <g class="piece" role="presentation" data-panel={panel.name} on.click={on.pick()}>
+    <path
+      class="linen"
+      class.rumpled={not @shown.creases.is_empty()}
+      d={outline(panel, @shown.creases.size)}
+    />
     if panel is :front | :paunch {
       <path class="buttons" d="M0 {12.0 - patch.height / 2.0} V{patch.height / 2.0}"/>
     }
     if panel is :left_cuff | :right_cuff { <path class="seam" d="M22 -20 V20"/> }
     <Marks cloth={@shown} panel={panel} patch={patch}/>
-    if costume.ringed.has(panel) { <path class="ring" d={@edge}/> }
   </g>
 }
 

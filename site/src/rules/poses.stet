@@ -54,6 +54,11 @@ pub fn Panel.ironed_by(self) -> Pose {
   Pose.all.first_where(pose => pose.irons == self) else panic("every panel has a pose")
 }
 
+// The collar and the sleeves can be seen from either side.
+pub fn Panel.shows_from(self, is_behind: Bool) -> Bool {
+  if is_behind { self is not :front | :paunch } else { self is not :yoke | :back | :tail }
+}
+
 pub fn Panel.rumpled_by(self) -> List<Pose> { Pose.all.filter(pose => rumples(pose, self)) }
 
 pub fn Pose.rumpled_panels(self) -> List<Panel> { Panel.all.filter(panel => rumples(self, panel)) }

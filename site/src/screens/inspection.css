@@ -1,0 +1,20 @@
+.turntable { animation: spin 0.3s ease-out; }
+.turntable :global(.piece) { cursor: zoom-in; }
+.turntable :global(.piece:hover .linen) { fill: #dfeaff; }
+.hand { fill: #6b421c; font-size: 17px; font-style: italic; text-anchor: middle; }
+.turn { position: absolute; bottom: 0.5rem; left: 0.5rem; }
+
+@keyframes spin { from { scale: 0.05 1; } }
+
+.close-up { display: grid; gap: 0.5rem; padding: 0; }
+.close-up :global(.swatch) { max-height: 15rem; }
+dl { display: grid; grid-template-columns: auto 1fr; gap: 0 0.6rem; margin: 0; font-size: 0.92rem; }
+dt { color: var(--faded-ink); font-style: italic; font-weight: normal; }
+dd { display: flex; flex-wrap: wrap; gap: 0 0.6rem; margin: 0; }
+
+.scorch-chart { margin: 0; }
+.scorch-chart ol { display: flex; gap: 2px; margin: 0; padding: 0; list-style: none; }
+.scorch-chart li { flex: 1; margin: 0; color: white; font-weight: bold; text-align: center; box-shadow: 0 0 0 1px #0004; }
+.scorch-chart .pale { color: var(--ink); }
+.scorch-chart [aria-current] { position: relative; outline: 3px solid var(--pencil); }
+figcaption { margin-top: 0.25rem; color: var(--faded-ink); font-size: 0.88rem; text-align: center; }

@@ -1,0 +1,32 @@
+.pose-name { font-weight: bold; white-space: nowrap; }
+
+.pose-name i {
+  display: inline-block;
+  width: 0.72em;
+  height: 0.72em;
+  margin-right: 0.35em;
+  border: 1px solid var(--ink);
+  rotate: 45deg;
+}
+
+.stage { position: relative; overflow: hidden; border: 2px solid var(--ink); box-shadow: var(--shadow); }
+.stage > :global(svg) { position: absolute; inset: 0; }
+
+.remark {
+  position: absolute;
+  top: 5%;
+  left: 61%;
+  max-width: 37%;
+  margin: 0;
+  padding: 0.35rem 0.8rem;
+  border: 2px solid var(--ink);
+  border-radius: 1rem 1rem 1rem 0;
+  background: var(--linen);
+  font-style: italic;
+  line-height: 1.15;
+  pointer-events: none;
+  transform-origin: bottom left;
+  animation: speak 0.2s ease-out;
+}
+
+@keyframes speak { from { scale: 0.6; opacity: 0; } }
