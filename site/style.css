@@ -92,3 +92,27 @@ button:where(:not([role="tab"], .plain, .link, .sortable-handle)), .button {
 @media (prefers-reduced-motion: reduce) {
   * { animation: none !important; }
 }
+
+/* The row of poses. While they can be dragged, extra/sortable draws the list and the handles. */
+ul.cards {
+  display: flex;
+  flex-flow: row wrap;
+  justify-content: center;
+  align-items: stretch;
+  gap: 0.45rem;
+  margin: 0;
+  padding: 0;
+  list-style: none;
+
+  > li {
+    container-type: inline-size;
+    position: relative;
+    flex: 1 1 7rem;
+    max-width: 19rem;
+    margin: 0;
+    padding: 0;
+    border: 0;
+  }
+
+  .sortable-handle { position: absolute; top: 0.45rem; right: 0.15rem; z-index: 1; }
+}

@@ -5,3 +5,7 @@
   grid-template-rows: minmax(26rem, 1fr) auto;
   gap: 0.75rem;
 }
+
+.theory { grid-column: 1 / -1; padding-top: 0.5rem; }
+.theory header { display: flex; flex-wrap: wrap; align-items: center; gap: 0.4rem 0.75rem; }
+.theory header p { flex: 1 1 14rem; color: var(--faded-ink); font-style: italic; }

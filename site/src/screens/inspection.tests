@@ -1,12 +1,7 @@
-import test_tabs { BrowserTab, css, open_tab }
+import test_tabs { css, open_tab }
+import ./helpers { creases_drawn }
 
 with test_tabs
-
-fn creases_drawn(tab: BrowserTab, inside: Str) -> List<Text> {
-  List.filled_by(tab.count(css("{inside} .crease")), index => {
-    tab.attribute(css("{inside} :nth-child({index + 1} of .crease)"), "data-pose") else ""
-  })
-}
 
 // The first bill's order is Flamingo, Teapot, Archer.
 test "the man and the glass both draw the newer crease over the older" {

@@ -1,0 +1,12 @@
+// The ledger, as it's kept in the browser.
+import storage
+import ./rules/ledger { Docket, Ledger }
+import ./rules/poses { Pose }
+
+live saved = storage.slot("self-ironing-ledger", Ledger {})
+
+pub live ledger = @saved.value
+
+pub fn arrange(bill: Int, theory: [Pose]) { file(Docket { ..@ledger.docket(bill), theory }) }
+
+fn file(docket: Docket) { @saved.change(it => it.file(docket)) }

@@ -1,0 +1,22 @@
+import test_tabs { BrowserTab, css }
+
+// The poses whose creases are drawn in this part of the page, from the bottom one to the top.
+pub fn creases_drawn(tab: BrowserTab, inside: Str) -> List<Text> {
+  List.filled_by(tab.count(css("{inside} .crease")), index => {
+    tab.attribute(css("{inside} :nth-child({index + 1} of .crease)"), "data-pose") else ""
+  })
+}
+
+pub fn card_titles(tab: BrowserTab) -> List<Text> { tab.texts(css(".cards h3")) }
+
+// Moves the cards with the keyboard, until they start with these.
+pub fn arrange(tab: BrowserTab, titles: [Str]) {
+  for place, title in titles {
+    from = card_titles(tab).find_where(it => it == title) else panic("there's no such card")
+    if from == place { continue }
+
+    tab.press_in("Move The {title}", "space")
+    for _ in place..from { tab.press("left") }
+    tab.press("space")
+  }
+}

@@ -1,0 +1,36 @@
+.pose-card {
+  position: relative;
+  flex: 1;
+  align-self: stretch;
+  height: 100%;
+  padding: 0.3rem 0.45rem 0.4rem;
+  border: 1.5px solid var(--ink);
+  border-top-width: 6px;
+  background: var(--linen);
+  font-size: 0.82rem;
+  line-height: 1.2;
+}
+
+.plate { display: block; width: 100%; }
+.pose-card .plate { height: clamp(4.6rem, 10vh, 7rem); }
+h3 { margin: 0 0 0.1rem; font-size: 0.9rem; font-weight: bold; line-height: 1.2; }
+p { margin: 0; }
+em { color: var(--faded-ink); }
+.inspected { color: var(--pencil); text-decoration: underline 2px; }
+
+.place {
+  position: absolute;
+  top: 0.25rem;
+  left: 0.3rem;
+  width: 1.4rem;
+  border-radius: 50%;
+  background: var(--red);
+  color: var(--paper);
+  font: bold 0.8rem / 1.4rem var(--font-heading);
+  text-align: center;
+}
+
+@container (min-width: 13.5rem) {
+  .pose-card { display: grid; grid-template-columns: 7rem 1fr; gap: 0.4rem; align-items: center; }
+  .pose-card .plate { height: 7rem; }
+}

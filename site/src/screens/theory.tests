@@ -1,0 +1,53 @@
+import test_tabs { css, open_tab }
+import ./helpers { arrange, card_titles }
+
+with test_tabs
+
+test "each card says what its pose does, and underlines the panel under the glass" {
+  tab = open_tab("/?bill=4")
+  expect card_titles(tab) == ["Archer", "Concertina", "Flamingo", "Limbo", "Owl"]
+  expect tab.texts(css(".cards li:nth-child(4) p"))
+    == ["Irons & scorches front", "Creases yoke, back, tail"]
+  expect tab.texts(css(".cards li:has(.inspected) h3")) == ["Archer", "Flamingo"]
+}
+
+test "a card can be dragged to another place" {
+  tab = open_tab("/?bill=1")
+  tab.drag(css(".cards h3", text: "Teapot"), css(".cards li:first-child .place"))
+  expect card_titles(tab) == ["Teapot", "Archer", "Flamingo"]
+  expect tab.texts(css(".cards .place")) == ["1", "2", "3"]
+}
+
+test "a move that's abandoned changes nothing" {
+  tab = open_tab("/?bill=1")
+  tab.press_in("Move The Teapot", "space")
+  tab.press("left")
+  tab.press("escape")
+  expect card_titles(tab) == ["Archer", "Flamingo", "Teapot"]
+}
+
+test "each bill keeps its own theory, even after a reload" {
+  tab = open_tab("/?bill=1")
+  arrange(tab, ["Teapot", "Flamingo"])
+  tab.visit("/?bill=2")
+  expect card_titles(tab) == ["Archer", "Concertina", "Pretzel", "Teapot"]
+  tab.visit("/?bill=1")
+  tab.reload()
+  expect card_titles(tab) == ["Teapot", "Flamingo", "Archer"]
+}
+
+test "a saved theory with the wrong poses is ignored" {
+  tab = open_tab("/?bill=1")
+  tab.store(
+    :local,
+    "self-ironing-ledger",
+    `{"dockets":[{"bill":1,"theory":["teapot","archer","flamingo"]}]}`,
+  )
+  expect card_titles(tab) == ["Teapot", "Archer", "Flamingo"]
+  tab.store(
+    :local,
+    "self-ironing-ledger",
+    `{"dockets":[{"bill":1,"theory":["teapot","archer","bat"]}]}`,
+  )
+  expect card_titles(tab) == ["Archer", "Flamingo", "Teapot"]
+}
