@@ -18,7 +18,7 @@
   --shadow: 3px 3px 0 #3d070c;
   --radius: 3px;
   --font-sans: "Iowan Old Style", "Palatino Linotype", Palatino, Georgia, "Liberation Serif", serif;
-  --font-heading: Rockwell, "Rockwell Nova", Superclarendon, "DejaVu Serif", Georgia, serif;
+  --slab: Rockwell, "Rockwell Nova", Superclarendon, "DejaVu Serif", Georgia, serif;
   --font-size: 16px;
 }
 
@@ -51,6 +51,8 @@ body {
 
 .sheet p { margin: 0; }
 
+h1, h2, h3 { font-family: var(--slab); }
+
 h2 {
   margin: 0;
   color: var(--red);
@@ -65,7 +67,7 @@ button:where(:not([role="tab"], .plain, .link, .sortable-handle)), .button {
   background: var(--paper);
   box-shadow: 2px 2px 0 var(--ink);
   color: var(--ink);
-  font: bold 0.82rem var(--font-heading);
+  font: bold 0.82rem var(--slab);
 
   &:hover { background: var(--linen); }
   &:active { box-shadow: none; translate: 2px 2px; }

@@ -1,5 +1,5 @@
 import router
-import ./rules/bills { BillNumber }
+import ./rules/bills { BillNumber, bill }
 import ./screens/assessment { Assessment }
 
 // The address says which bill is open, so that Back works and a bill can be sent to a friend.
@@ -8,5 +8,5 @@ fn open_bill() -> BillNumber? { BillNumber.of(try (try router.query("bill")).to_
 view Page() {
   number: BillNumber = open_bill() else 1
 
-  <div class="hoarding"><Assessment number={number} key={number}/></div>
+  <div class="hoarding"><Assessment number={number} bill={bill(number)} key={number}/></div>
 }

@@ -9,4 +9,10 @@ pub live ledger = @saved.value
 
 pub fn arrange(bill: Int, theory: [Pose]) { file(Docket { ..@ledger.docket(bill), theory }) }
 
+pub fn note_performance(bill: Int, is_right: Bool) {
+  var docket = @ledger.docket(bill)
+  docket.note_performance(is_right)
+  file(docket)
+}
+
 fn file(docket: Docket) { @saved.change(it => it.file(docket)) }

@@ -32,3 +32,27 @@ pub fn Ledger.file(edit self, docket: Docket) {
 pub fn Docket.theory_for(self, case: Case) -> List<Pose> {
   if is_order_of(@theory, case.poses) { @theory } else { case.poses }
 }
+
+// A settled claim stays as it was settled, whatever he's asked to perform afterwards.
+pub fn Docket.note_performance(edit self, is_right: Bool) {
+  claim if old @is_settled { self == old self } else { @is_settled == is_right }
+
+  if @is_settled { return }
+  if is_right { @is_settled = true } else { @wrong_theories += 1 }
+}
+
+pub table Seal | praise: Str {
+  gold         | "Immaculate"
+  silver       | "Lightly creased"
+  bronze       | "Rumpled, but wearable"
+}
+
+pub fn Docket.seal(self) -> Seal? {
+  if not @is_settled { return none }
+
+  match @wrong_theories + @hints {
+    0 => Seal.gold
+    1 | 2 => Seal.silver
+    else => Seal.bronze
+  }
+}

@@ -1,27 +1,55 @@
 // The screen on which one bill is assessed.
+import icons { Icon }
 import ../office
-import ../rules/bills { BillNumber, bill }
+import ../rules/bills { Bill, BillNumber }
+import ../rules/poses { Pose }
 import ./inspection { Claimant, Gaze, Glass }
+import ./performance { Performance }
 import ./theory { Cards }
 
-pub view Assessment(number: BillNumber) {
-  live shown = bill(number)
-  live theory = office.ledger.docket(number).theory_for(@shown.case)
+pub view Assessment(number: BillNumber, bill: Bill) {
   var gaze = Gaze {}
 
-  <main class="assessment">
-    <section class="sheet memo">
-      <h2>"Memo from the Company"</h2>
-      <p>{@shown.memo}</p>
-    </section>
-    <Claimant case={@shown.case} gaze={edit @gaze}/>
-    <Glass case={@shown.case} gaze={edit @gaze}/>
-    <section class="sheet theory">
-      <header>
-        <h2>"Your theory"</h2>
-        <p>"Drag the poses into the order in which he did them, first to last."</p>
-      </header>
-      <Cards theory={@theory} inspected={@gaze.panel} on.arrange={office.arrange(number, value)}/>
-    </section>
-  </main>
+  // This is a copy, so that another tab can't change a theory while he's performing it.
+  var on_stage: List<Pose>? = none
+
+  live docket = office.ledger.docket(number)
+  live theory = @docket.theory_for(bill.case)
+
+  // The result goes in the ledger at once, so walking out early doesn't spare a wrong theory.
+  fn perform() {
+    @on_stage = @theory
+    office.note_performance(number, bill.case.differences(@theory).is_empty())
+  }
+
+  if @on_stage is some(order) {
+    <Performance
+      case={bill.case}
+      theory={order}
+      docket={@docket}
+      on.leave={
+        @on_stage = none
+        Window.focus("perform")
+      }
+    />
+  } else {
+    <main class="assessment">
+      <section class="sheet memo">
+        <h2>"Memo from the Company"</h2>
+        <p>{bill.memo}</p>
+      </section>
+      <Claimant case={bill.case} gaze={edit @gaze}/>
+      <Glass case={bill.case} gaze={edit @gaze}/>
+      <section class="sheet theory">
+        <header>
+          <h2>"Your theory"</h2>
+          <p>"Drag the poses into the order in which he did them, first to last."</p>
+          <button id="perform" class="primary" on.click={perform()}>
+            <Icon name={icons.play}/>"Have him perform it"
+          </button>
+        </header>
+        <Cards theory={@theory} inspected={@gaze.panel} on.arrange={office.arrange(number, value)}/>
+      </section>
+    </main>
+  }
 }

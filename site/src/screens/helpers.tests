@@ -1,4 +1,7 @@
-import test_tabs { BrowserTab, css }
+import json
+import test_tabs { BrowserTab, css, open_tab }
+import ../rules/ledger { Docket, Ledger }
+import ../rules/poses { Pose }
 
 // The poses whose creases are drawn in this part of the page, from the bottom one to the top.
 pub fn creases_drawn(tab: BrowserTab, inside: Str) -> List<Text> {
@@ -19,4 +22,19 @@ pub fn arrange(tab: BrowserTab, titles: [Str]) {
     for _ in place..from { tab.press("left") }
     tab.press("space")
   }
+}
+
+pub fn perform(tab: BrowserTab) {
+  tab.click("Have him perform it")
+  tab.click("Skip to the end")
+}
+
+// Opens a bill with a theory already arranged, which is quicker than moving the cards.
+pub fn open_with_theory(bill: Int, theory: [Pose]) -> BrowserTab {
+  tab = open_tab("/?bill={bill}")
+  tab.store(:local, "self-ironing-ledger", json.encode(Ledger {
+    dockets: [Docket { bill, theory }],
+  }))
+
+  tab
 }

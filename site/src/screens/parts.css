@@ -30,3 +30,12 @@
 }
 
 @keyframes speak { from { scale: 0.6; opacity: 0; } }
+
+.rosette { flex: none; width: var(--rosette-size, 2rem); }
+.seal-gold { color: #eab226; }
+.seal-silver { color: #b9bfc7; }
+.seal-bronze { color: #c07a45; }
+.ribbon { fill: var(--navy); }
+.frill { fill: currentColor; stroke: currentColor; stroke-width: 10; stroke-dasharray: 0 8.25; stroke-linecap: round; }
+.boss { fill: #fff5; stroke: var(--ink); }
+.emblem { fill: var(--ink); }

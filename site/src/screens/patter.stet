@@ -1,5 +1,5 @@
 // His remarks, which are very brief.
-import ../rules/poses { Panel }
+import ../rules/poses { Panel, Pose }
 
 pub table remark_on(panel: Panel) -> Str {
   :collar         => "Mind the chin."
@@ -12,4 +12,39 @@ pub table remark_on(panel: Panel) -> Str {
   :yoke           => "I have never seen it."
   :back           => "Is it bad?"
   :tail           => "Be brief."
+}
+
+pub table remark_during(pose: Pose) -> Str {
+  :owl        => "Hoo."
+  :teapot     => "Milk?"
+  :pretzel    => "Ah."
+  :archer     => "Hold."
+  :flamingo   => "Balance."
+  :limbo      => "Ceiling."
+  :magistrate => "Order."
+  :scorpion   => "Hup."
+  :concertina => "Wheeze."
+  :bat        => "Draughty."
+}
+
+const denials: List<Text> = ["No.", "Not my shirt.", "I would remember.", "Amateur work.", "Hm."]
+const admissions: List<Text> = ["Yes.", "That is how.", "I regret nothing.", "Ta-da.", "Quite."]
+
+pub fn closing_remark(is_right: Bool, occasion: Int) -> Text {
+  remarks = if is_right { admissions } else { denials }
+  remarks[occasion.floor_mod(remarks.size)]
+}
+
+// The management is less brief.
+pub table boast_of(pose: Pose) -> Str {
+  :owl        => "The head entirely inverted! Physicians are asked not to intervene!"
+  :teapot     => "Short! Stout! Never once tipped over!"
+  :pretzel    => "Untied nightly by two sailors!"
+  :archer     => "The longest wrist in the Empire!"
+  :flamingo   => "Half the usual number of legs!"
+  :limbo      => "He is his own ironing board!"
+  :magistrate => "There is no chair! There has never been a chair!"
+  :scorpion   => "Done with the foot! Banned in Belgium!"
+  :concertina => "Folds to two feet six, in the key of G!"
+  :bat        => "Forty feet up, for no reason!"
 }

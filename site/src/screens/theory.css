@@ -26,7 +26,7 @@ em { color: var(--faded-ink); }
   border-radius: 50%;
   background: var(--red);
   color: var(--paper);
-  font: bold 0.8rem / 1.4rem var(--font-heading);
+  font: bold 0.8rem / 1.4rem var(--slab);
   text-align: center;
 }
 
