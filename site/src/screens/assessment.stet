@@ -4,6 +4,7 @@ import ../office
 import ../rules/bills { Bill, BillNumber }
 import ../rules/poses { Pose }
 import ./inspection { Claimant, Gaze, Glass }
+import ./papers { Papers }
 import ./performance { Performance }
 import ./theory { Cards }
 
@@ -34,10 +35,7 @@ pub view Assessment(number: BillNumber, bill: Bill) {
     />
   } else {
     <main class="assessment">
-      <section class="sheet memo">
-        <h2>"Memo from the Company"</h2>
-        <p>{bill.memo}</p>
-      </section>
+      <Papers bill={bill}/>
       <Claimant case={bill.case} gaze={edit @gaze}/>
       <Glass case={bill.case} gaze={edit @gaze}/>
       <section class="sheet theory">

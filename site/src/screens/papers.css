@@ -1,0 +1,10 @@
+.ruled { padding-top: 0.5rem; border-top: 3px double var(--faded-ink); }
+
+.testimony { display: grid; grid-template-columns: auto 1fr; gap: 0.6rem; font-size: 0.92rem; line-height: 1.2; }
+.testimony q { font-style: italic; }
+.testimony .meaning { margin-top: 0.1rem; color: var(--navy); font-size: 0.85rem; }
+
+.laws { display: grid; gap: 0.5rem; margin: 0; padding: 0; }
+.laws li { display: grid; grid-template-columns: 8rem 1fr; align-items: center; gap: 0.7rem; margin: 0; font-size: 0.92rem; line-height: 1.2; }
+.laws rect { fill: var(--linen); stroke: var(--ink); }
+.arrow { fill: var(--red); }

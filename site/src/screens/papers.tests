@@ -1,0 +1,33 @@
+import test_tabs { css, open_tab }
+
+with test_tabs
+
+test "the strongman is quoted, and the clerk says what he means" {
+  tab = open_tab("/?bill=9")
+  expect tab.texts(css(".testimony p")) == [
+    "The strongman: I smelled collar before he sat down.",
+    "The Owl came some time before the Magistrate.",
+  ]
+}
+
+test "a statement that goes either way round names its poses alphabetically" {
+  // The order ends Limbo, Concertina, Bat.
+  tab = open_tab("/?bill=10")
+  expect tab.texts(css(".meaning")) == [
+    "The Bat and the Concertina were next to each other, either way round.",
+    "Exactly one pose came between the Bat and the Limbo, either way round.",
+  ]
+
+  // The order ends Bat, Pretzel, Concertina, Limbo, Flamingo.
+  tab.visit("/?bill=11")
+  expect tab.texts(css(".meaning")) == [
+    "The Pretzel came straight before the Concertina.",
+    "The Flamingo and the Limbo were next to each other, either way round.",
+    "At least two poses came between the Bat and the Flamingo, either way round.",
+  ]
+}
+
+test "a law is shown once a bill needs it" {
+  (bill, laws) = each((1, 2), (4, 3), (6, 4))
+  expect open_tab("/?bill={bill}").count(css(".laws li")) == laws
+}
