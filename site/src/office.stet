@@ -15,4 +15,10 @@ pub fn note_performance(bill: Int, is_right: Bool) {
   file(docket)
 }
 
+pub fn note_hint(bill: Int) {
+  var docket = @ledger.docket(bill)
+  docket.note_hint()
+  file(docket)
+}
+
 fn file(docket: Docket) { @saved.change(it => it.file(docket)) }

@@ -8,106 +8,114 @@ pub type BillNumber = Int where it >= 1
 
 pub data Bill { town: Text, boast: Text, memo: Text, case: Case }
 
-// The build works this out, and so it fails if one of these cases isn't fair.
-pub const season: List<Bill> = [
-  Bill {
+pub type Booking {
+  pub readonly town: Text,
+  boast: Text,
+  memo: Text,
+  truth: List<Pose>,
+  has_waistcoat: Bool = false,
+  statements: List<Statement> = [],
+}
+
+pub const season: List<Booking> = [
+  Booking {
     town: "Pressbury",
     boast: "Three poses! One shirt! Not removed!",
     memo: "A newer crease cuts across an older one, and any crease on an ironed panel came after "
       + "the iron. His right cuff will tell you everything.",
-    case: fair([:flamingo, :teapot, :archer]),
+    truth: [:flamingo, :teapot, :archer],
   },
-  Bill {
+  Booking {
     town: "Much Creasing",
     boast: "He does his own back!",
     memo: "Notice what is missing. If a pose always creases a panel, and that crease isn't there, "
       + "he must have ironed the panel afterwards.",
-    case: fair([:teapot, :concertina, :pretzel, :archer]),
+    truth: [:teapot, :concertina, :pretzel, :archer],
   },
-  Bill {
+  Booking {
     town: "Starchester",
     boast: "Equally astonishing from behind!",
     memo: "The Company reminds its assessors that a claimant has two sides. Turn him around.",
-    case: fair([:teapot, :magistrate, :flamingo, :concertina, :pretzel]),
+    truth: [:teapot, :magistrate, :flamingo, :concertina, :pretzel],
   },
-  Bill {
+  Booking {
     town: "Singe-on-Sea",
     boast: "With real smoke!",
     memo: "In some poses he lingers, and leaves a scorch. The iron cools by one shade with every "
       + "pose, so match a scorch to the chart and you have its place.",
-    case: fair([:concertina, :owl, :archer, :limbo, :flamingo]),
+    truth: [:concertina, :owl, :archer, :limbo, :flamingo],
   },
-  Bill {
+  Booking {
     town: "Cuffley Parva",
     boast: "As declined by the crowned heads of Europe!",
     memo: "Six poses. Place the scorches first, and fit the others around them.",
-    case: fair([:scorpion, :pretzel, :magistrate, :concertina, :limbo, :teapot]),
+    truth: [:scorpion, :pretzel, :magistrate, :concertina, :limbo, :teapot],
   },
-  Bill {
+  Booking {
     town: "Upper Airing",
     boast: "Now at a height!",
     memo: "He has acquired a trapeze. It is draughty up there, so the Bat cools the iron by three "
       + "shades instead of one. A pale scorch may be earlier than it looks.",
-    case: fair([:teapot, :bat, :limbo, :owl, :flamingo]),
+    truth: [:teapot, :bat, :limbo, :owl, :flamingo],
   },
-  Bill {
+  Booking {
     town: "Mangle Bridge",
     boast: "Without a net! Without a board!",
     memo: "Before you trust a scorch, settle whether it came before the trapeze or after.",
-    case: fair([:flamingo, :bat, :magistrate, :owl, :limbo, :teapot, :archer]),
+    truth: [:flamingo, :bat, :magistrate, :owl, :limbo, :teapot, :archer],
   },
-  Bill {
+  Booking {
     town: "Button Magna",
     boast: "In evening dress!",
     memo: "He has since put on a waistcoat, and will open it only after a performance. It hides "
       + "his front, paunch and back. What still shows is enough.",
-    case: fair([:concertina, :teapot, :pretzel, :scorpion, :magistrate, :flamingo], true),
+    truth: [:concertina, :teapot, :pretzel, :scorpion, :magistrate, :flamingo],
+    has_waistcoat: true,
   },
-  Bill {
+  Booking {
     town: "Little Hearsay",
     boast: "Smelled by independent witnesses!",
     memo: "This time the waistcoat hides something that you need. Fortunately his colleagues have "
       + "come forward, and circus people never lie.",
-    case: fair([:scorpion, :pretzel, :flamingo, :owl, :magistrate, :bat], true, [
-      Statement(:strongman, :owl, :magistrate),
-    ]),
+    truth: [:scorpion, :pretzel, :flamingo, :owl, :magistrate, :bat],
+    has_waistcoat: true,
+    statements: [Statement(:strongman, :owl, :magistrate)],
   },
-  Bill {
+  Booking {
     town: "Pleatwood",
     boast: "Foreseen, and still not prevented!",
     memo: "Some witnesses know how close two poses were, but not which came first. "
       + "The cloth must settle that.",
-    case: fair([:magistrate, :scorpion, :pretzel, :limbo, :concertina, :bat], true, [
-      Statement(:fortune_teller, :concertina, :bat),
-      Statement(:clown, :bat, :limbo),
-    ]),
+    truth: [:magistrate, :scorpion, :pretzel, :limbo, :concertina, :bat],
+    has_waistcoat: true,
+    statements: [Statement(:fortune_teller, :concertina, :bat), Statement(:clown, :bat, :limbo)],
   },
-  Bill {
+  Booking {
     town: "Steaming Sodbury",
     boast: "Laundresses admitted at their own risk!",
     memo: "Seven poses and three witnesses. The Company has begun to ask about your expenses.",
-    case: fair([:owl, :teapot, :bat, :pretzel, :concertina, :limbo, :flamingo], true, [
+    truth: [:owl, :teapot, :bat, :pretzel, :concertina, :limbo, :flamingo],
+    has_waistcoat: true,
+    statements: [
       Statement(:knife_thrower, :pretzel, :concertina),
       Statement(:fortune_teller, :flamingo, :limbo),
       Statement(:lion_tamer, :bat, :flamingo),
-    ]),
+    ],
   },
-  Bill {
+  Booking {
     town: "The Palace",
     boast: "By royal command! Positively the last shirt!",
     memo: "Eight poses, before the Queen. She has asked for a copy of your report, and for the "
       + "windows to be opened.",
-    case: fair([:magistrate, :scorpion, :limbo, :archer, :pretzel, :concertina, :bat, :owl], true, [
+    truth: [:magistrate, :scorpion, :limbo, :archer, :pretzel, :concertina, :bat, :owl],
+    has_waistcoat: true,
+    statements: [
       Statement(:knife_thrower, :archer, :pretzel),
       Statement(:fortune_teller, :concertina, :pretzel),
       Statement(:clown, :owl, :concertina),
-    ]),
+    ],
   },
 ]
-
-fn fair(truth: [Pose], has_waistcoat: Bool = false, statements: [Statement] = []) -> Case {
-  Case.of(truth, has_waistcoat, statements) else panic("a bill of the season isn't fair")
-}
 
 const tour_prefixes: List<Text> = ["Nether", "Great", "Chipping", "Old", "Long"]
 const tour_towns: List<Text> = ["Gusset", "Placket", "Damping", "Hemming", "Lint", "Seam", "Tumble"]
@@ -120,7 +128,11 @@ const tour_boasts: List<Text> = [
 ]
 
 pub fn bill(number: BillNumber) -> Bill {
-  if season.get(number - 1) is some(found) { return found }
+  if season.get(number - 1) is some(booking) {
+    case = Case.of(booking.truth, booking.has_waistcoat, booking.statements)
+      else panic("a bill of the season isn't fair")
+    return Bill { town: booking.town, boast: booking.boast, memo: booking.memo, case }
+  }
 
   Bill {
     town: "{tour_prefixes[number % tour_prefixes.size]} {tour_towns[number % tour_towns.size]}",

@@ -26,10 +26,10 @@ test "just one order of a bill fits what's shown, and the cards don't start in i
 }
 
 test "nothing appears before the memo that explains it" {
-  expect season.find_where(it => it.case.poses.any(pose => pose.scorches)) == 3
-  expect season.find_where(it => it.case.poses.has(:bat)) == 5
-  expect season.find_where(it => it.case.has_waistcoat) == 7
-  expect season.find_where(it => not it.case.statements.is_empty()) == 8
+  expect season.find_where(it => it.truth.any(pose => pose.scorches)) == 3
+  expect season.find_where(it => it.truth.has(:bat)) == 5
+  expect season.find_where(it => it.has_waistcoat) == 7
+  expect season.find_where(it => not it.statements.is_empty()) == 8
 }
 
 test "the tour finds a case for every town" {

@@ -1,5 +1,6 @@
 // A case is a ruined shirt, with what's known about it. The only way to make one is `Case.of`, so
 // every case that the page can show keeps the claims below.
+import ./clues { Clue }
 import ./findings { Finding, examine, findings_are_true }
 import ./links { Link, is_order_of }
 import ./poses { Panel, Pose }
@@ -16,12 +17,14 @@ pub type Case {
 }
   claim is_order_of(@truth, @poses)
   // Exactly one order fits what's shown.
-  claim every statement in @statements { statement.link().holds_in(@truth) }
+  claim bears_out(@truth, @statements)
   claim every theory: List<Pose> {
     if is_order_of(theory, @poses) and looks_alike(theory, @truth, @has_waistcoat) {
-      theory == @truth or @statements.any(statement => not statement.link().holds_in(theory))
+      theory == @truth or not bears_out(theory, @statements)
     }
   }
+  // Reasoning from the clues that are shown leads to it.
+  claim can_deduce(@truth, @poses, @has_waistcoat, @statements)
   // With the waistcoat off, as it is after a performance, no wrong theory leaves the same shirt.
   claim every theory: List<Pose> {
     if is_order_of(theory, @poses) and looks_alike(theory, @truth, false) { theory == @truth }
@@ -34,11 +37,15 @@ spec fn looks_alike(theory: [Pose], truth: [Pose], has_waistcoat: Bool) -> Bool 
   }
 }
 
+fn bears_out(order: [Pose], statements: [Statement]) -> Bool {
+  statements.all(statement => statement.link().holds_in(order))
+}
+
 // Returns none unless reasoning leads to the truth, both from what's shown and from the bare shirt.
 pub fn Case.of(truth: [Pose], has_waistcoat: Bool = false, statements: [Statement] = []) -> Case? {
   poses = truth.sorted_by(pose => pose.title)
   if not is_order_of(truth, poses) { return none }
-  if not statements.all(statement => statement.link().holds_in(truth)) { return none }
+  if not bears_out(truth, statements) { return none }
   if not can_deduce(truth, poses, has_waistcoat, statements) { return none }
   if not can_deduce(truth, poses, false, []) { return none }
 
@@ -48,18 +55,25 @@ pub fn Case.of(truth: [Pose], has_waistcoat: Bool = false, statements: [Statemen
 fn can_deduce(truth: [Pose], poses: [Pose], has_waistcoat: Bool, statements: [Statement]) -> Bool {
   claim every theory: List<Pose> {
     if result and is_order_of(theory, poses) and looks_alike(theory, truth, has_waistcoat) {
-      theory == truth or statements.any(statement => not statement.link().holds_in(theory))
+      theory == truth or not bears_out(theory, statements)
     }
   }
 
-  links = links_shown(truth, poses, has_waistcoat) + statements.map(statement => statement.link())
-  deduce(poses, links) == truth
+  clues = clues_shown(truth, poses, has_waistcoat, statements)
+  deduce(poses, clues.map(clue => clue.link(poses))) == truth
 }
 
-fn links_shown(truth: [Pose], poses: [Pose], has_waistcoat: Bool) -> List<Link> {
+fn clues_shown(
+  truth: [Pose],
+  poses: [Pose],
+  has_waistcoat: Bool,
+  statements: [Statement],
+) -> List<Clue> {
   claim every theory: List<Pose> {
-    if is_order_of(theory, poses) and looks_alike(theory, truth, has_waistcoat) {
-      result.all(link => link.holds_in(theory))
+    if is_order_of(theory, poses)
+        and looks_alike(theory, truth, has_waistcoat)
+        and bears_out(theory, statements) {
+      result.all(clue => clue.link(poses).holds_in(theory))
     }
   }
 
@@ -74,7 +88,7 @@ fn links_shown(truth: [Pose], poses: [Pose], has_waistcoat: Bool) -> List<Link> 
     findings_are_true(finding, theory, poses)
   }
 
-  findings.map(finding => finding.link(poses))
+  findings.map(finding => Clue.seen(finding)) + statements.map(statement => Clue.heard(statement))
 }
 
 fn findings_shown(truth: [Pose], poses: [Pose], has_waistcoat: Bool) -> List<Finding> {
@@ -101,4 +115,15 @@ pub fn Case.differences(self, theory: [Pose]) -> List<Panel> {
   claim if is_order_of(theory, @poses) { result.is_empty() == (theory == @truth) }
 
   Panel.all.filter(panel => cloth_after(theory, panel) != cloth_after(@truth, panel))
+}
+
+// A clue that's shown, and that the theory goes against. Every wrong theory has one.
+pub fn Case.objection(self, theory: [Pose]) -> Clue? {
+  claim if is_order_of(theory, @poses) { (result is none) == (theory == @truth) }
+  claim if result is some(clue) {
+    clue.link(@poses).holds_in(@truth) and not clue.link(@poses).holds_in(theory)
+  }
+
+  clues = clues_shown(@truth, @poses, @has_waistcoat, @statements)
+  clues.first_where(clue => not clue.link(@poses).holds_in(theory))
 }

@@ -41,6 +41,10 @@ pub fn Docket.note_performance(edit self, is_right: Bool) {
   if is_right { @is_settled = true } else { @wrong_theories += 1 }
 }
 
+pub fn Docket.note_hint(edit self) {
+  if not @is_settled { @hints += 1 }
+}
+
 pub table Seal | praise: Str {
   gold         | "Immaculate"
   silver       | "Lightly creased"

@@ -9,3 +9,5 @@
 .theory { grid-column: 1 / -1; padding-top: 0.5rem; }
 .theory header { display: flex; flex-wrap: wrap; align-items: center; gap: 0.4rem 0.75rem; }
 .theory header p { flex: 1 1 14rem; color: var(--faded-ink); font-style: italic; }
+.advice:not(:has(p)) { position: absolute; }
+.clerk { padding: 0.35rem 0.7rem; border: 1.5px dashed var(--navy); background: var(--linen); color: var(--navy); }

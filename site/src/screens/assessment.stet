@@ -2,20 +2,45 @@
 import icons { Icon }
 import ../office
 import ../rules/bills { Bill, BillNumber }
+import ../rules/clues { Clue }
 import ../rules/poses { Pose }
 import ./inspection { Claimant, Gaze, Glass }
 import ./papers { Papers }
 import ./performance { Performance }
 import ./theory { Cards }
 
+type Advice = unasked | approval | objection(Clue)
+
 pub view Assessment(number: BillNumber, bill: Bill) {
   var gaze = Gaze {}
+  var advice = Advice.unasked
 
   // This is a copy, so that another tab can't change a theory while he's performing it.
   var on_stage: List<Pose>? = none
 
   live docket = office.ledger.docket(number)
   live theory = @docket.theory_for(bill.case)
+
+  // The clerk's last remark, for as long as it applies to the theory.
+  live clerk_says: Text? = match @advice {
+    :approval if bill.case.objection(@theory) is none => "I can find nothing against it."
+    :objection(clue) if not clue.link(bill.case.poses).holds_in(@theory) =>
+      clue.explanation(bill.case.poses)
+    else => none
+  }
+
+  fn ask_clerk() {
+    if @clerk_says is none {
+      office.note_hint(number)
+      @advice = if bill.case.objection(@theory) is some(clue) {
+        :objection(clue)
+      } else {
+        :approval
+      }
+    }
+
+    if @advice is :objection(:seen(finding)) { @gaze.look_at(finding.panel) }
+  }
 
   // The result goes in the ledger at once, so walking out early doesn't spare a wrong theory.
   fn perform() {
@@ -42,10 +67,16 @@ pub view Assessment(number: BillNumber, bill: Bill) {
         <header>
           <h2>"Your theory"</h2>
           <p>"Drag the poses into the order in which he did them, first to last."</p>
+          <button on.click={ask_clerk()}><Icon name={icons.lightbulb}/>"Ask the clerk"</button>
           <button id="perform" class="primary" on.click={perform()}>
             <Icon name={icons.play}/>"Have him perform it"
           </button>
         </header>
+        <div class="advice" role="status">
+          if @clerk_says is some(words) {
+            <p class="clerk"><b>"The clerk coughs. "</b><q>{words}</q></p>
+          }
+        </div>
         <Cards theory={@theory} inspected={@gaze.panel} on.arrange={office.arrange(number, value)}/>
       </section>
     </main>
