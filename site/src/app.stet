@@ -1,12 +1,30 @@
 import router
 import ./rules/bills { BillNumber, bill }
 import ./screens/assessment { Assessment }
+import ./screens/masthead { Masthead }
+import ./screens/poster { Poster }
 
 // The address says which bill is open, so that Back works and a bill can be sent to a friend.
-fn open_bill() -> BillNumber? { BillNumber.of(try (try router.query("bill")).to_int()) }
+fn open_bill() -> BillNumber? {
+  text = try router.query("bill")
+  BillNumber.of(try text.to_int())
+}
 
 view Page() {
-  number: BillNumber = open_bill() else 1
+  task start_at_the_top {
+    restart on open_bill()
 
-  <div class="hoarding"><Assessment number={number} bill={bill(number)} key={number}/></div>
+    Window.scroll_to("hoarding")
+  }
+
+  <div id="hoarding" class="hoarding">
+    if open_bill() is some(number) { <Engagement number={number} key={number}/> } else { <Poster/> }
+  </div>
+}
+
+view Engagement(number: BillNumber) {
+  live tonight = bill(number)
+
+  <Masthead number={number} bill={@tonight}/>
+  <Assessment number={number} bill={@tonight}/>
 }

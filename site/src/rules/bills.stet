@@ -4,7 +4,8 @@ import ./dealing { deal }
 import ./poses { Pose }
 import ./testimony { Statement }
 
-pub type BillNumber = Int where it >= 1
+// Every bill has a next one to link to.
+pub type BillNumber = Int where 1 <= it < Int.max_value()
 
 pub data Bill { town: Text, boast: Text, memo: Text, case: Case }
 

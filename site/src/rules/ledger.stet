@@ -60,3 +60,10 @@ pub fn Docket.seal(self) -> Seal? {
     else => Seal.bronze
   }
 }
+
+pub fn Ledger.first_unsettled(self, from: Int = 1) -> Int {
+  var bill = from
+  while @docket(bill).is_settled { bill += 1 }
+
+  bill
+}

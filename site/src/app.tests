@@ -1,0 +1,41 @@
+import test_tabs { css, open_tab, wait }
+import ./screens/helpers { card_titles, open_with_theory, perform }
+
+with test_tabs
+
+test "the poster leads to the first bill, and Back leads to the poster" {
+  tab = open_tab(each("/", "/?bill=0", "/?bill=-3", "/?bill=shirt", "/?bill=9223372036854775807"))
+  tab.click("Examine the claimant")
+  expect tab.is_visible("Bill 1: Pressbury")
+  tab.back()
+  expect tab.is_visible("Examine the claimant")
+}
+
+test "the man on the poster gets through his whole act" {
+  tab = open_tab("/")
+  tab.set_frame_rate(5)
+  wait(6s)
+  expect not tab.is_visible("Good evening.")
+  wait(16s)
+  expect tab.is_visible("Good evening.")
+}
+
+test "a settled bill has its seal in the programme, and the poster offers the next" {
+  tab = open_with_theory(1, [:flamingo, :teapot, :archer])
+  perform(tab)
+  tab.click("The Great Self-Ironing Man")
+  expect tab.texts(css(".programme a:has(.seal-gold) .town")) == ["Pressbury"]
+  expect tab.count(css(".rosette")) == 1
+  tab.click("Go on to bill 2")
+  expect tab.is_visible("Bill 2: Much Creasing")
+}
+
+test "choosing another bill in the middle of a performance leaves that behind" {
+  tab = open_tab("/?bill=1")
+  tab.click("Have him perform it")
+  tab.click("Programme")
+  tab.click(css(".tour a"))
+  wait(10s)
+  expect tab.is_visible("Bill 13: Old Tumble") and card_titles(tab).size == 7
+  expect tab.is_visible("Have him perform it") and tab.count(css("dialog")) == 0
+}
