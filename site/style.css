@@ -35,7 +35,7 @@ body {
   max-width: 96rem;
   min-height: min(100dvh, 66rem);
   margin: auto;
-  padding: 0.6rem 1rem 1rem;
+  padding: 0.6rem min(1rem, 2vw) 1rem;
 }
 
 /* A piece of the assessor's paperwork. */
@@ -109,7 +109,7 @@ ul.cards {
   > li {
     container-type: inline-size;
     position: relative;
-    flex: 1 1 7rem;
+    flex: 1 1 6.5rem;
     max-width: 19rem;
     margin: 0;
     padding: 0;

@@ -39,3 +39,13 @@ test "choosing another bill in the middle of a performance leaves that behind" {
   expect tab.is_visible("Bill 13: Old Tumble") and card_titles(tab).size == 7
   expect tab.is_visible("Have him perform it") and tab.count(css("dialog")) == 0
 }
+
+test "the poster, the largest bill and its verdict all fit across a phone" {
+  tab = open_tab("/")
+  tab.resize(360, 740)
+  expect not tab.overflows_horizontally(css("html"))
+  tab.visit("/?bill=12")
+  expect not tab.overflows_horizontally(css("html"))
+  perform(tab)
+  expect not tab.overflows_horizontally(css("html"))
+}

@@ -8,6 +8,25 @@
 
 .theory { grid-column: 1 / -1; padding-top: 0.5rem; }
 .theory header { display: flex; flex-wrap: wrap; align-items: center; gap: 0.4rem 0.75rem; }
-.theory header p { flex: 1 1 14rem; color: var(--faded-ink); font-style: italic; }
-.advice:not(:has(p)) { position: absolute; }
-.clerk { padding: 0.35rem 0.7rem; border: 1.5px dashed var(--navy); background: var(--linen); color: var(--navy); }
+.prompt { flex: 1 1 16rem; }
+.instruction { color: var(--faded-ink); font-style: italic; }
+
+.clerk {
+  padding: 0 0.6rem;
+  border-left: 4px solid var(--pencil);
+  background: var(--linen);
+  color: var(--navy);
+  font-size: 0.94rem;
+  line-height: 1.2;
+}
+
+/* On a tablet the papers go along the top, and on a phone everything is in one column. */
+@media (max-width: 62rem) {
+  .assessment { grid-template: auto minmax(24rem, auto) auto / minmax(0, 1fr) minmax(0, 1fr); }
+  .assessment > :global(.papers) { grid-column: 1 / -1; }
+}
+
+@media (max-width: 42rem) {
+  .assessment { grid-template: auto 95vw auto auto / minmax(0, 1fr); }
+  .theory button { flex: auto; }
+}

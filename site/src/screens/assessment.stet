@@ -66,19 +66,26 @@ pub view Assessment(number: BillNumber, bill: Bill) {
       <section class="sheet theory">
         <header>
           <h2>"Your theory"</h2>
-          <p>"Drag the poses into the order in which he did them, first to last."</p>
+          <Prompt clerk_says={@clerk_says}/>
           <button on.click={ask_clerk()}><Icon name={icons.lightbulb}/>"Ask the clerk"</button>
           <button id="perform" class="primary" on.click={perform()}>
             <Icon name={icons.play}/>"Have him perform it"
           </button>
         </header>
-        <div class="advice" role="status">
-          if @clerk_says is some(words) {
-            <p class="clerk"><b>"The clerk coughs. "</b><q>{words}</q></p>
-          }
-        </div>
         <Cards theory={@theory} inspected={@gaze.panel} on.arrange={office.arrange(number, value)}/>
       </section>
     </main>
   }
+}
+
+view Prompt(clerk_says: Text?) {
+  <div class="prompt" role="status">
+    if clerk_says is some(words) {
+      <p class="clerk"><b>"The clerk coughs. "</b><q>{words}</q></p>
+    } else {
+      <p class="instruction">
+        "Drag the poses into the order in which he did them, first to last."
+      </p>
+    }
+  </div>
 }

@@ -18,3 +18,7 @@ dd { display: flex; flex-wrap: wrap; gap: 0 0.6rem; margin: 0; }
 .scorch-chart .pale { color: var(--ink); }
 .scorch-chart [aria-current] { position: relative; outline: 3px solid var(--pencil); }
 figcaption { margin-top: 0.25rem; color: var(--faded-ink); font-size: 0.88rem; text-align: center; }
+
+@container (max-width: 17rem) {
+  .turn { inset: auto 0.3rem 0.3rem; height: 2rem; min-height: 0; padding: 0; font-size: 0.7rem; }
+}

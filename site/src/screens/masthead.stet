@@ -3,9 +3,11 @@ import icons { Icon }
 import widgets/dialog
 import ../art/woodtype { WoodType }
 import ../rules/bills { Bill }
+import ./handbook { Handbook }
 import ./programme { Programme }
 
 pub view Masthead(number: Int, bill: Bill) {
+  var shows_handbook = false
   var shows_programme = false
 
   <header class="masthead">
@@ -20,9 +22,17 @@ pub view Masthead(number: Int, bill: Bill) {
       <p>{bill.boast}</p>
     </hgroup>
     <nav>
+      <button on.click={@shows_handbook = true}>
+        <Icon name={icons.book_open}/>"Book of poses"
+      </button>
       <button on.click={@shows_programme = true}><Icon name={icons.ticket}/>"Programme"</button>
     </nav>
   </header>
+  if @shows_handbook {
+    <Leaflet title="The book of poses" on.close={@shows_handbook = false}>
+      <Handbook poses={bill.case.poses}/>
+    </Leaflet>
+  }
   if @shows_programme {
     <Leaflet title="The season's programme" on.close={@shows_programme = false}>
       <Programme on.choose={@shows_programme = false}/>

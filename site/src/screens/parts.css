@@ -9,7 +9,7 @@
   rotate: 45deg;
 }
 
-.stage { position: relative; overflow: hidden; border: 2px solid var(--ink); box-shadow: var(--shadow); }
+.stage { container-type: inline-size; position: relative; overflow: hidden; border: 2px solid var(--ink); box-shadow: var(--shadow); }
 .stage > :global(svg) { position: absolute; inset: 0; }
 
 .remark {
@@ -39,3 +39,8 @@
 .frill { fill: currentColor; stroke: currentColor; stroke-width: 10; stroke-dasharray: 0 8.25; stroke-linecap: round; }
 .boss { fill: #fff5; stroke: var(--ink); }
 .emblem { fill: var(--ink); }
+
+/* A small stage has no room beside his head. */
+@container (max-width: 17rem) {
+  .remark { top: 1.9rem; right: 2%; left: auto; max-width: none; padding: 0.1rem 0.5rem; font-size: 0.8rem; }
+}

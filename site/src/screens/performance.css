@@ -36,3 +36,10 @@
   text-shadow: 2px 2px 0 var(--gold);
   text-transform: uppercase;
 }
+
+/* The two men stay side by side, however narrow the screen is. */
+@media (max-width: 62rem) {
+  .performance { flex: none; grid-template: calc(46vw + 5rem) auto auto / minmax(0, 1fr) minmax(0, 1fr); gap: 0.5rem; }
+  .outcome { grid-column: 1 / -1; }
+  .skip { margin-bottom: 0; }
+}

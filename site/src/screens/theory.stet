@@ -3,8 +3,8 @@ import extra/sortable { Move, Sortable }
 import ../art/contortions { contortion }
 import ../art/inks { chalk }
 import ../art/man { Costume, Man }
-import ../rules/poses { Panel, Pose }
-import ../rules/shirt { Shirt }
+import ../rules/poses { Panel, Pose, trapeze }
+import ../rules/shirt { Shirt, draught }
 
 // Each card underlines the `inspected` panel, if it names it.
 pub view Cards(theory: [Pose], inspected: Panel, on.arrange: List<Pose>) {
@@ -35,21 +35,26 @@ pub view Card(pose: Pose, place: Int, inspected: Panel? = none) {
     <Plate pose={pose}/>
     <div>
       <h3>{pose.title}</h3>
-      <p>
-        <em>
-          if pose.scorches { "Irons & scorches " } else { "Irons " }
-        </em>
-        <b class.inspected={inspected == pose.irons}>{pose.irons.label}</b>
-      </p>
-      <p>
-        <em>"Creases "</em>
-        for index, panel in pose.rumpled_panels() key panel {
-          if index > 0 { ", " }
-          <span class.inspected={inspected == panel}>{panel.label}</span>
-        }
-      </p>
+      <Effects pose={pose} inspected={inspected}/>
     </div>
   </div>
+}
+
+pub view Effects(pose: Pose, inspected: Panel? = none) {
+  <p>
+    <em>
+      if pose.scorches { "Irons & scorches " } else { "Irons " }
+    </em>
+    <b class.inspected={inspected == pose.irons}>{pose.irons.label}</b>
+  </p>
+  <p>
+    <em>"Creases "</em>
+    for index, panel in pose.rumpled_panels() key panel {
+      if index > 0 { ", " }
+      <span class.inspected={inspected == panel}>{panel.label}</span>
+    }
+  </p>
+  if pose == trapeze { <p><em>"Cools "</em>"the iron {1 + draught} shades"</p> }
 }
 
 // A picture of the pose, done in a fresh shirt.
