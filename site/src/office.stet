@@ -9,6 +9,8 @@ pub live ledger = @saved.value
 
 pub fn arrange(bill: Int, theory: [Pose]) { file(Docket { ..@ledger.docket(bill), theory }) }
 
+pub fn jot(bill: Int, jottings: Str) { file(Docket { ..@ledger.docket(bill), jottings }) }
+
 pub fn note_performance(bill: Int, is_right: Bool) {
   var docket = @ledger.docket(bill)
   docket.note_performance(is_right)

@@ -7,6 +7,7 @@ import ./poses { Pose }
 pub data Docket {
   bill: Int,
   theory: List<Pose> = [],
+  jottings: Text = "",
   wrong_theories: Int = 0,
   hints: Int = 0,
   is_settled: Bool = false,

@@ -60,7 +60,7 @@ pub view Assessment(number: BillNumber, bill: Bill) {
     />
   } else {
     <main class="assessment">
-      <Papers bill={bill}/>
+      <Papers bill={bill} jottings={@docket.jottings} on.jot={office.jot(number, value)}/>
       <Claimant case={bill.case} gaze={edit @gaze}/>
       <Glass case={bill.case} gaze={edit @gaze}/>
       <section class="sheet theory">

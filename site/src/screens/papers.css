@@ -8,3 +8,23 @@
 .laws li { display: grid; grid-template-columns: 8rem 1fr; align-items: center; gap: 0.7rem; margin: 0; font-size: 0.92rem; line-height: 1.2; }
 .laws rect { fill: var(--linen); stroke: var(--ink); }
 .arrow { fill: var(--red); }
+
+/* The notepad takes whatever room is left on the sheet. */
+textarea {
+  flex: 1 0 1.6rem;
+  min-height: 1.6rem;
+  max-height: none;
+  padding: 0 0.3rem;
+  border: 0;
+  background: repeating-linear-gradient(transparent 0 calc(1.5rem - 1px), #c9b488 0 1.5rem) local;
+  box-shadow: none;
+  color: var(--navy);
+  font-style: italic;
+  line-height: 1.5rem;
+  field-sizing: fixed;
+  resize: none;
+}
+
+@media (max-width: 62rem) {
+  textarea { flex-basis: 4.6rem; }
+}

@@ -7,7 +7,7 @@ import ../rules/poses { Pose, trapeze }
 import ../rules/shirt { Cloth }
 import ../rules/testimony { Statement }
 
-pub view Papers(bill: Bill) {
+pub view Papers(bill: Bill, jottings: Text, on.jot: Text) {
   <section class="sheet papers">
     <h2>"Memo from the Company"</h2>
     <p>{bill.memo}</p>
@@ -18,6 +18,14 @@ pub view Papers(bill: Bill) {
       <h2 class="ruled">"Sworn statements"</h2>
       for index, statement in bill.case.statements key index { <Testimony statement={statement}/> }
     }
+    <textarea
+      aria-label="Your notes"
+      placeholder="Your notes…"
+      rows="1"
+      spellcheck="false"
+      value={jottings}
+      on.input={on.jot(value)}
+    ></textarea>
   </section>
 }
 

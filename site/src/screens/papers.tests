@@ -31,3 +31,13 @@ test "a law is shown once a bill needs it" {
   (bill, laws) = each((1, 2), (4, 3), (6, 4))
   expect open_tab("/?bill={bill}").count(css(".laws li")) == laws
 }
+
+test "notes are kept with their bill, through a performance and a reload" {
+  tab = open_tab("/?bill=2")
+  tab.type("Your notes", "Teapot first?")
+  tab.click("Have him perform it")
+  tab.reload()
+  expect tab.value("Your notes") == "Teapot first?"
+  tab.visit("/?bill=3")
+  expect tab.value("Your notes") == ""
+}
