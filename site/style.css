@@ -33,7 +33,7 @@ body {
   flex-direction: column;
   gap: 0.6rem;
   max-width: 96rem;
-  min-height: min(100dvh, 66rem);
+  min-height: min(100dvh, 62rem);
   margin: auto;
   padding: 0.6rem min(1rem, 2vw) 1rem;
 }

@@ -10,7 +10,7 @@ fn ray(index: Size) -> Text {
 
 // The circus ring, which fills its box. What's in it is always shown whole.
 pub view Ring(label: Str, children: view()) {
-  <svg class="circus-ring" viewBox="-240 -452 480 486" role="img" aria-label={label}>
+  <svg class="circus-ring" viewBox="-250 -450 500 492" role="img" aria-label={label}>
     <path class="rays" transform="translate(0 -220)" d={rays}/>
     <circle class="halo" cy="-220" r="178"/>
     <path class="curb" d="M-1400 -44 H1400"/>

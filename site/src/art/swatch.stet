@@ -6,12 +6,10 @@ import ./geometry { Point }
 import ./inks { Shade, chalk }
 import ./marks { Marks }
 
-const patch = Patch(270, 156)
+const patch = Patch(270, 160)
 
 pub view Swatch(cloth: Cloth, panel: Panel) {
   <svg class="swatch" viewBox="-170 -98 340 196" role="img" aria-label={describe(cloth)}>
-    <rect class="cloth" x="-168" y="-96" width="336" height="192" rx="3"/>
-    <rect class="stitches" x="-161" y="-89" width="322" height="178"/>
     <Marks cloth={cloth} panel={panel} patch={patch}/>
     // The tags are in a fixed order, so that only the crossings tell the creases' ages.
     for pose in Pose.all if cloth.creases.has(pose) {
@@ -28,8 +26,6 @@ pub view CoveredSwatch() {
     role="img"
     aria-label="Under the waistcoat."
   >
-    <rect class="cloth" x="-168" y="-96" width="336" height="192" rx="3"/>
-    <rect class="stitches" x="-161" y="-89" width="322" height="178"/>
     for y in [-52, 52] { <circle class="brass" cy={y} r="13"/> }
     <text class="aside" y="6">"Under the waistcoat."</text>
   </svg>

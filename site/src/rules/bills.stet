@@ -22,8 +22,8 @@ pub const season: List<Booking> = [
   Booking {
     town: "Pressbury",
     boast: "Three poses! One shirt! Not removed!",
-    memo: "A newer crease cuts across an older one, and any crease on an ironed panel came after "
-      + "the iron. His right cuff will tell you everything.",
+    memo: "He did each of the poses below once. Click any part of his shirt to inspect it. "
+      + "His right cuff will tell you everything: it was ironed, and then creased twice.",
     truth: [:flamingo, :teapot, :archer],
   },
   Booking {

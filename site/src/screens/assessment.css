@@ -2,7 +2,7 @@
   display: grid;
   flex: 1;
   grid-template-columns: minmax(0, 4fr) minmax(0, 6fr) minmax(0, 4.4fr);
-  grid-template-rows: minmax(26rem, 1fr) auto;
+  grid-template-rows: minmax(23rem, 1fr) auto;
   gap: 0.75rem;
 }
 
@@ -23,10 +23,11 @@
 /* On a tablet the papers go along the top, and on a phone everything is in one column. */
 @media (max-width: 62rem) {
   .assessment { grid-template: auto minmax(24rem, auto) auto / minmax(0, 1fr) minmax(0, 1fr); }
+  .prompt { flex-basis: 70%; }
+  .theory button { flex: auto; }
   .assessment > :global(.papers) { grid-column: 1 / -1; }
 }
 
 @media (max-width: 42rem) {
   .assessment { grid-template: auto 95vw auto auto / minmax(0, 1fr); }
-  .theory button { flex: auto; }
 }

@@ -6,6 +6,7 @@ import ../rules/clues { Clue }
 import ../rules/poses { Pose }
 import ./inspection { Claimant, Gaze, Glass }
 import ./papers { Papers }
+import ./parts { Rosette }
 import ./performance { Performance }
 import ./theory { Cards }
 
@@ -66,6 +67,7 @@ pub view Assessment(number: BillNumber, bill: Bill) {
       <section class="sheet theory">
         <header>
           <h2>"Your theory"</h2>
+          if @docket.seal() is some(seal) { <Rosette seal={seal}/> }
           <Prompt clerk_says={@clerk_says}/>
           <button on.click={ask_clerk()}><Icon name={icons.lightbulb}/>"Ask the clerk"</button>
           <button id="perform" class="primary" on.click={perform()}>
@@ -84,7 +86,8 @@ view Prompt(clerk_says: Text?) {
       <p class="clerk"><b>"The clerk coughs. "</b><q>{words}</q></p>
     } else {
       <p class="instruction">
-        "Drag the poses into the order in which he did them, first to last."
+        "Drag the poses into the order in which he did them, first to last. "
+        "Right first time, without the clerk, earns gold."
       </p>
     }
   </div>

@@ -6,8 +6,8 @@
 
 @keyframes spin { from { scale: 0.05 1; } }
 
-.close-up { display: grid; gap: 0.5rem; padding: 0; }
-.close-up :global(.swatch) { max-height: 15rem; }
+.close-up { display: flex; flex: 1; flex-direction: column; gap: 0.5rem; padding: 0; }
+.close-up :global(.swatch) { flex: 1 0 11rem; min-height: 0; }
 dl { display: grid; grid-template-columns: auto 1fr; gap: 0 0.6rem; margin: 0; font-size: 0.92rem; }
 dt { color: var(--faded-ink); font-style: italic; font-weight: normal; }
 dd { display: flex; flex-wrap: wrap; gap: 0 0.6rem; margin: 0; }

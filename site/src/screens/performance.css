@@ -2,7 +2,7 @@
   display: grid;
   flex: 1;
   grid-template-columns: minmax(0, 5fr) minmax(0, 5fr) minmax(0, 4.4fr);
-  grid-template-rows: minmax(26rem, 1fr) auto;
+  grid-template-rows: minmax(23rem, 1fr) auto;
   gap: 0.75rem;
 }
 

@@ -4,7 +4,7 @@
   gap: 0.7rem;
   width: min(100%, 58rem);
   margin: 0.4rem auto;
-  padding: 1.5rem clamp(1rem, 4vw, 2.5rem) 2.2rem;
+  padding: 1.5rem clamp(1.4rem, 4vw, 2.5rem) 2.2rem;
   border: 7px double var(--gold);
   outline: 5px dotted var(--gold);
   outline-offset: -1.1rem;

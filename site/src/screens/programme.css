@@ -1,6 +1,6 @@
 .programme {
   display: grid;
-  grid-template-columns: repeat(auto-fill, minmax(11.5rem, 1fr));
+  grid-template-columns: repeat(auto-fill, minmax(min(11.5rem, 46%), 1fr));
   gap: 0.6rem;
   margin: 0;
   padding: 0;

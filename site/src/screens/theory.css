@@ -12,11 +12,11 @@
 }
 
 .plate { display: block; width: 100%; }
-.pose-card .plate { height: clamp(4.6rem, 10vh, 7rem); }
+.pose-card .plate { height: clamp(4rem, 30vh - 9.5rem, 8rem); }
 h3 { margin: 0 0 0.1rem; font-size: 0.9rem; font-weight: bold; line-height: 1.2; }
 p { margin: 0; }
 em { color: var(--faded-ink); }
-.inspected { color: var(--pencil); text-decoration: underline 2px; }
+.inspected { background: #cfe0ff; box-shadow: 0 0 0 1px #cfe0ff; }
 
 .place {
   position: absolute;
@@ -30,7 +30,7 @@ em { color: var(--faded-ink); }
   text-align: center;
 }
 
-@container (min-width: 13.5rem) {
-  .pose-card { display: grid; grid-template-columns: 7rem 1fr; gap: 0.4rem; align-items: center; }
-  .pose-card .plate { height: 7rem; }
+@container (min-width: 15.5rem) {
+  .pose-card { display: grid; grid-template-columns: 45% 1fr; gap: 0.4rem; align-items: center; font-size: 0.9rem; }
+  .pose-card .plate { height: auto; }
 }

@@ -6,7 +6,7 @@ import ../art/man { Costume, Man }
 import ../rules/poses { Panel, Pose, trapeze }
 import ../rules/shirt { Shirt, draught }
 
-// Each card underlines the `inspected` panel, if it names it.
+// Each card highlights the `inspected` panel, if it names it.
 pub view Cards(theory: [Pose], inspected: Panel, on.arrange: List<Pose>) {
   fn move_card(move: Move<Pose>) {
     var moved: List<Pose> = theory

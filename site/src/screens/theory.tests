@@ -3,7 +3,7 @@ import ./helpers { arrange, card_titles }
 
 with test_tabs
 
-test "each card says what its pose does, and underlines the panel under the glass" {
+test "each card says what its pose does, and highlights the panel under the glass" {
   tab = open_tab("/?bill=4")
   expect card_titles(tab) == ["Archer", "Concertina", "Flamingo", "Limbo", "Owl"]
   expect tab.texts(css(".cards li:nth-child(4) p"))

@@ -9,7 +9,7 @@
 
 @keyframes thump { from { scale: 1.4; opacity: 0; } }
 
-.upheld { color: #1f5a4c; font-size: 1.4rem; rotate: -4deg; }
+.upheld { margin-bottom: 0.6rem; color: #1f5a4c; font-size: 1.4rem; rotate: -4deg; }
 
 .settlement {
   --rosette-size: 5.5rem;
