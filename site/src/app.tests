@@ -49,3 +49,32 @@ test "the poster, the largest bill and its verdict all fit across a phone" {
   perform(tab)
   expect not tab.overflows_horizontally(css("html"))
 }
+
+test "two tabs on different bills keep each other's work" {
+  first = open_with_theory(1, [:flamingo, :teapot, :archer])
+  second = open_tab("/?bill=2")
+  first.click("Have him perform it")
+  second.type("Your notes", "Archer last")
+  first.click("Skip to the end")
+  first.click("On to the next bill")
+  expect first.value("Your notes") == "Archer last"
+  second.click("Programme")
+  expect second.texts(css(".programme a:has(.seal-gold) .town")) == ["Pressbury"]
+}
+
+test "another tab can't change the theory that he's performing" {
+  first = open_tab("/?bill=1")
+  first.click("Have him perform it")
+  perform(open_with_theory(1, [:flamingo, :teapot, :archer]))
+  first.click("Skip to the end")
+  expect first.is_visible("Not the same shirt")
+  first.click("Think again")
+  expect card_titles(first) == ["Flamingo", "Teapot", "Archer"]
+}
+
+test "clicking about at random breaks nothing" {
+  set_time_limit(120s)
+  tab = open_tab(each("/?bill=1", "/?bill=12", "/?bill=14", "/?bill=4000000000"))
+  tab.set_frame_rate(4)
+  tab.run_random_steps(60)
+}

@@ -44,3 +44,8 @@ test "a pose leaves its marks while he holds it, and he ends on his feet" {
   expect scene_at(order, 1700) is Scene { step: 1, done: 1, .. }
   expect scene_at(order, running_time(order)) == Scene { stance: Stance {}, step: 2, done: 2 }
 }
+
+test "for someone who asks for less motion, he only holds each pose" {
+  time = each(0.0, 300.0, 1000.0)
+  expect scene_at([:bat, :owl], time, holds_still: true).stance == contortion(:bat)
+}

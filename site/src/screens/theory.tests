@@ -51,3 +51,10 @@ test "a saved theory with the wrong poses is ignored" {
   )
   expect card_titles(tab) == ["Archer", "Flamingo", "Teapot"]
 }
+
+test "a card can be moved by its handle and then its new place, without dragging" {
+  tab = open_tab("/?bill=1")
+  tab.click("Move The Teapot")
+  tab.click(css(".cards h3", text: "Archer"))
+  expect card_titles(tab) == ["Teapot", "Archer", "Flamingo"]
+}
