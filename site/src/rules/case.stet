@@ -69,6 +69,13 @@ fn clues_shown(
   has_waistcoat: Bool,
   statements: [Statement],
 ) -> List<Clue> {
+  claim every clue in result {
+    match clue {
+      :seen(finding) => not (has_waistcoat and finding.panel.is_under_waistcoat)
+      :heard(statement) => statements.has(statement)
+    }
+  }
+
   claim every theory: List<Pose> {
     if is_order_of(theory, poses)
         and looks_alike(theory, truth, has_waistcoat)
@@ -102,7 +109,11 @@ fn findings_shown(truth: [Pose], poses: [Pose], has_waistcoat: Bool) -> List<Fin
     .flat_map(panel => examine(cloth_after(truth, panel), panel, poses))
 }
 
-pub fn Case.evidence(self) -> Shirt { Shirt(@truth) }
+pub fn Case.evidence(self) -> Shirt {
+  claim every panel: Panel { result.cloth(panel) == cloth_after(@truth, panel) }
+
+  Shirt(@truth)
+}
 
 pub fn Case.hides(self, panel: Panel) -> Bool { @has_waistcoat and panel.is_under_waistcoat }
 
@@ -123,6 +134,8 @@ pub fn Case.objection(self, theory: [Pose]) -> Clue? {
   claim if result is some(clue) {
     clue.link(@poses).holds_in(@truth) and not clue.link(@poses).holds_in(theory)
   }
+
+  claim if result is some(:seen(finding)) { not @hides(finding.panel) }
 
   clues = clues_shown(@truth, @poses, @has_waistcoat, @statements)
   clues.first_where(clue => not clue.link(@poses).holds_in(theory))

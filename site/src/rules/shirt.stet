@@ -42,3 +42,15 @@ pub proof fn later_scorches_are_paler(order: [Pose], earlier: Size, later: Size)
   require earlier < later
   claim shade_at(order, earlier) < shade_at(order, later)
 }
+
+// Whatever came before, a pose wipes the panel that it irons, lays its crease over any others on
+// the panels that it rumples, and leaves the rest alone.
+pub proof fn a_pose_always_does_the_same(done: [Pose], pose: Pose, order: [Pose], panel: Panel) {
+  require order == done + [pose] and not done.has(pose)
+
+  spec before = cloth_after(done, panel).creases
+  spec after = cloth_after(order, panel).creases
+  claim if pose.irons == panel { after.is_empty() }
+  claim if rumples(pose, panel) { after == before + [pose] }
+  claim if pose.irons != panel and not rumples(pose, panel) { after == before }
+}
