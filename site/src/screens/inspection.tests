@@ -44,3 +44,24 @@ test "nothing under the waistcoat is drawn or charted" {
   expect tab.count(css(".claimant [data-panel=front] :is(.crease, .scorch)")) == 0
   expect tab.count(css(".scorch-chart [aria-current]")) == 0
 }
+
+test "each crease is in its own pose's chalk, with its name at the end of it" {
+  tab = open_tab("/?bill=1")
+  expect tab.attribute(css(".glass [data-pose=teapot] .chalk"), "fill") == "#3d8fdc"
+  expect tab.attribute(css(".glass [data-pose=archer] .chalk"), "fill") == "#2f9450"
+
+  // The Teapot's crease starts at the left of the swatch, and the Archer's at the top.
+  expect tab.count(css(".glass [data-pose=teapot] .chalk[d^='M-124.']")) == 1
+  expect tab.attribute(css(".tag", text: "Teapot"), "transform") == "translate(-124.2 20.8)"
+  expect tab.attribute(css(".tag", text: "Archer"), "transform") == "translate(48.6 -68.8)"
+}
+
+test "his left is labeled on the side where his left cuff is, whichever way he faces" {
+  tab = open_tab("/?bill=1")
+  for side in [1.0, -1.0] {
+    middle = tab.bounding_box(css(".claimant [data-panel=collar]")).x
+    expect (tab.bounding_box(css(".claimant [data-panel=left_cuff]")).x - middle).sign() == side
+    expect (tab.bounding_box(css(".hand", text: "his left")).x - middle).sign() == side
+    tab.click("Turn him around")
+  }
+}

@@ -41,3 +41,11 @@ test "notes are kept with their bill, through a performance and a reload" {
   tab.visit("/?bill=3")
   expect tab.value("Your notes") == ""
 }
+
+test "the knife-thrower tells it in the order in which it happened" {
+  tab = open_tab("/?bill=12")
+  expect tab.texts(css(".testimony p"))[..2] == [
+    "The knife-thrower: He took aim. The very next thing, he tied himself up. I miss nothing.",
+    "The Archer came straight before the Pretzel.",
+  ]
+}
