@@ -58,3 +58,29 @@ table deed(pose: Pose) -> Str {
   :concertina => "folded up"
   :bat        => "went aloft"
 }
+
+// Neither a deed, a smell nor a name could be taken for another pose's.
+claim every one: Pose {
+  every other: Pose {
+    if one != other {
+      deed(one) != deed(other) and one.irons.label != other.irons.label and one.title != other.title
+    }
+  }
+}
+
+// A statement holds in just the orders that the clerk's note describes.
+pub proof fn statements_mean_what_is_noted(
+  told: Statement,
+  order: [Pose],
+  first: Size,
+  second: Size,
+) {
+  require order.find(told.first) == first and order.find(told.second) == second
+  claim told.link().holds_in(order) == match told.witness {
+    :strongman => first < second
+    :knife_thrower => first + 1 == second
+    :fortune_teller => first + 1 == second or second + 1 == first
+    :clown => first + 2 == second or second + 2 == first
+    :lion_tamer => first + 3 <= second or second + 3 <= first
+  }
+}
