@@ -3,10 +3,13 @@
 import ./clues { Clue }
 import ./findings { Finding, examine, findings_are_true }
 import ./links { Link, is_order_of }
-import ./poses { Panel, Pose }
+import ./poses { Panel, Pose, trapeze }
 import ./reasoning { deduce }
-import ./shirt { Shirt, cloth_after }
+import ./shirt { Shirt, cloth_after, draught }
 import ./testimony { Statement }
+
+// With any more, the iron could cool past the palest shade that can be drawn.
+pub const max_poses = 8
 
 pub type Case {
   truth: List<Pose>,
@@ -16,6 +19,7 @@ pub type Case {
   pub readonly statements: List<Statement>,
 }
   claim is_order_of(@truth, @poses)
+  claim @poses.size <= max_poses and @poses.all_distinct(pose => pose)
   // Exactly one order fits what's shown.
   claim bears_out(@truth, @statements)
   claim every theory: List<Pose> {
@@ -41,10 +45,11 @@ fn bears_out(order: [Pose], statements: [Statement]) -> Bool {
   statements.all(statement => statement.link().holds_in(order))
 }
 
-// Returns none unless reasoning leads to the truth, both from what's shown and from the bare shirt.
+// Returns none if there are too many poses, or unless reasoning leads to the truth, both from
+// what's shown and from the bare shirt.
 pub fn Case.of(truth: [Pose], has_waistcoat: Bool = false, statements: [Statement] = []) -> Case? {
   poses = truth.sorted_by(pose => pose.title)
-  if not is_order_of(truth, poses) { return none }
+  if poses.size > max_poses or not is_order_of(truth, poses) { return none }
   if not bears_out(truth, statements) { return none }
   if not can_deduce(truth, poses, has_waistcoat, statements) { return none }
   if not can_deduce(truth, poses, false, []) { return none }
@@ -113,6 +118,11 @@ pub fn Case.evidence(self) -> Shirt {
   claim every panel: Panel { result.cloth(panel) == cloth_after(@truth, panel) }
 
   Shirt(@truth)
+}
+
+// How many shades the scorch chart needs.
+pub fn Case.shades(self) -> Int {
+  @poses.size + if @poses.has(trapeze) { draught } else { 0 }
 }
 
 pub fn Case.hides(self, panel: Panel) -> Bool { @has_waistcoat and panel.is_under_waistcoat }

@@ -11,6 +11,15 @@ test "an order is no case if the iron wiped out the only sign of it" {
   expect Case.of([:owl, :owl]) is none
 }
 
+test "nine poses are no case, though reasoning would solve them, since a scorch could be shade 11" {
+  nine: List<Pose> = [
+    :flamingo, :archer, :pretzel, :concertina, :limbo, :bat, :owl, :teapot, :scorpion,
+  ]
+
+  expect can_deduce(nine, nine, false, []) and cloth_after(nine, :yoke).scorch == 10
+  expect Case.of(nine) is none
+}
+
 test "a statement can make up for what the waistcoat hides, but only a true one" {
   // These two only meet on the back.
   truth: List<Pose> = [:concertina, :archer]

@@ -1,12 +1,12 @@
 // Makes up cases from a seed. This only proposes them, and `Case.of` decides which are fair.
 import random { Rng }
-import ./case { Case }
+import ./case { Case, max_poses }
 import ./poses { Pose }
 import ./testimony { Statement, Witness }
 
 // A case of this many poses, whose cards don't begin in the right order.
 pub fn deal(seed: Int, size: Size, has_waistcoat: Bool) -> Case {
-  require 3 <= size <= 8
+  require 3 <= size <= max_poses
 
   var rng = random.new(seed)
   loop {

@@ -31,6 +31,8 @@ pub fn Ledger.file(edit self, docket: Docket) {
 
 // The saved theory, if it belongs to this case. It won't when the docket is new.
 pub fn Docket.theory_for(self, case: Case) -> List<Pose> {
+  claim is_order_of(result, case.poses)
+
   if is_order_of(@theory, case.poses) { @theory } else { case.poses }
 }
 

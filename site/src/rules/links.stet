@@ -36,6 +36,9 @@ pub fn Link.holds_in(self, order: [Pose]) -> Bool {
 
 // Whether `order` has each of the poses just once, and nothing else.
 pub fn is_order_of(order: [Pose], poses: [Pose]) -> Bool {
+  spec has_the_same = every pose: Pose { order.has(pose) == poses.has(pose) }
+  claim result == (order.size == poses.size and order.all_distinct(pose => pose) and has_the_same)
+
   order.size == poses.size
     and every place in 0..order.size { order.find(order[place]) == place }
     and order.all(pose => poses.has(pose))

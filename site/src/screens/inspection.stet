@@ -7,8 +7,7 @@ import ../art/ring { Ring }
 import ../art/stance { Stance }
 import ../art/swatch { CoveredSwatch, Swatch }
 import ../rules/case { Case }
-import ../rules/poses { Panel, rumples, trapeze }
-import ../rules/shirt { draught }
+import ../rules/poses { Panel, rumples }
 import ./parts { PoseName, Stage }
 import ./patter { remark_on }
 
@@ -115,11 +114,9 @@ pub view Glass(case: Case, edit gaze: Gaze) {
 }
 
 view ScorchChart(case: Case, matched: Int?) {
-  live shades = case.poses.size + if case.poses.has(trapeze) { draught } else { 0 }
-
   <figure class="scorch-chart">
     <ol>
-      for shade in 0..@shades {
+      for shade in 0..case.shades() {
         <li
           class.pale={shade > 4}
           aria-current={if matched == shade { "true" }}
