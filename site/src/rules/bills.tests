@@ -1,28 +1,53 @@
 import ./poses { Panel }
-import ./shirt { cloth_after }
+import ./sleuth { Card, Sighting, fitting_orders }
 
-fn all_orders(poses: [Pose]) -> List<List<Pose>> {
-  if poses.is_empty() { return [[]] }
-
-  poses.flat_map(last => all_orders(poses.filter(pose => pose != last)).map(rest => rest + [last]))
+fn card_of(pose: Pose) -> Card {
+  Card {
+    title: pose.title,
+    irons: pose.irons.label,
+    scorches: pose.scorches,
+    creases: pose.rumpled_panels().map(panel => "{panel.label}"),
+    cools: if pose == :bat { 3 } else { 1 },
+  }
 }
 
-// This tries every order, and so doesn't rest on the findings or the reasoning.
-test "just one order of a bill fits what's shown, and the cards don't start in it" {
-  set_time_limit(120s)
-  case = bill(each(1..=16)).case
-  evidence = case.evidence()
-  fitting = all_orders(case.poses).filter(order => {
-    Panel.all.all(panel => case.hides(panel) or cloth_after(order, panel) == evidence.cloth(panel))
-      and case.statements.all(statement => statement.link().holds_in(order))
-  })
+fn sighting_of(case: Case, panel: Panel) -> Sighting {
+  cloth = case.evidence().cloth(panel)
+  Sighting {
+    panel: panel.label,
+    creases: cloth.creases.map(pose => "{pose.title}"),
+    shade: cloth.scorch.map(shade => shade + 1),
+  }
+}
 
-  expect fitting.size == 1 and fitting[0] != case.poses
+// The sleuth tries every order, and so doesn't rest on the findings or the reasoning.
+fn solve_fair_case(case: Case) -> List<Pose> {
+  fitting = fitting_orders(
+    case.poses.map(card_of),
+    Panel.all.filter(panel => not case.hides(panel)).map(panel => sighting_of(case, panel)),
+    case.statements.map(statement => statement.words()),
+  )
+
+  expect fitting.size == 1
+  order = fitting[0].filter_map(title => case.poses.first_where(pose => pose.title == title))
+  expect case.differences(order).is_empty() and order != case.poses
 
   // No witness is wasting the assessor's time.
   for spare in case.statements {
-    expect Case.of(fitting[0], true, case.statements.filter(other => other != spare)) is none
+    expect Case.of(order, true, case.statements.filter(other => other != spare)) is none
   }
+
+  order
+}
+
+test "just one order of a bill fits what's shown, and the cards don't start in it" {
+  set_time_limit(120s)
+  _ = solve_fair_case(bill(each(1..=1000)).case)
+}
+
+test "any bill that an address can name is fair" (number: BillNumber) {
+  set_time_limit(120s)
+  _ = solve_fair_case(bill(number).case)
 }
 
 test "nothing appears before the memo that explains it" {
