@@ -50,6 +50,31 @@ test "any bill that an address can name is fair" (number: BillNumber) {
   _ = solve_fair_case(bill(number).case)
 }
 
+fn record_of(number: BillNumber) -> Text {
+  case = bill(number).case
+  var line = "{number}: {solve_fair_case(case).map(pose => pose.name).join(" ")}"
+  if case.has_waistcoat { line.add(", waistcoat") }
+  for told in case.statements {
+    line.add(", {told.witness.name}({told.first.name} {told.second.name})")
+  }
+
+  line
+}
+
+const published: [u8] = embed "golden/bills.txt"
+
+// Saved theories, notes, seals and links go by a bill's number. If this fails, they'd belong to
+// other cases than they were made for, so mend the dealing, and don't write the file afresh.
+test "a bill's number still names the case that it was published with" {
+  set_time_limit(120s)
+  lines = published.utf8_lossy().lines().map(line => "{line}")
+  expect lines.size == 156
+  for line in lines {
+    number = line.cut(':').0.to_int() else panic("a line starts with its bill's number")
+    expect record_of(number) == line
+  }
+}
+
 test "nothing appears before the memo that explains it" {
   expect season.find_where(it => it.truth.any(pose => pose.scorches)) == 3
   expect season.find_where(it => it.truth.has(:bat)) == 5
