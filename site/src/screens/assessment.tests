@@ -1,7 +1,28 @@
 import test_tabs { css, open_tab }
 import ./helpers { arrange, open_with_theory, perform }
+import ./reading { read_legend }
 
 with test_tabs
+
+test "each bill of the season, and each kind on the tour, is solved from just what the page shows" {
+  set_time_limit(120s)
+  tab = open_tab("/?bill={each(1..=18)}")
+  order = read_legend(tab).solve(tab)
+  arrange(tab, order.map(title => title[..]))
+  perform(tab)
+  expect tab.is_visible("Claim settled") and tab.is_visible("Immaculate")
+}
+
+// The other tests of the dealing run as native code. JavaScript's own numbers can't hold these.
+test "the page deals the published case for a very large number" {
+  (number, order) = each(
+    ("9007199254740993", "Magistrate Owl Archer Limbo Flamingo Scorpion"),
+    ("9223372036854775806", "Concertina Archer Owl Magistrate Teapot Flamingo"),
+  )
+
+  tab = open_tab("/?bill={number}")
+  expect read_legend(tab).solve(tab).join(" ") == order
+}
 
 test "the clerk shows a flaw, is paid once for it, and is quiet when it's mended" {
   tab = open_tab("/?bill=1")
