@@ -1,5 +1,7 @@
 import test_tabs { css, open_tab }
+import ../rules/sleuth { Sighting }
 import ./helpers { creases_drawn }
+import ./reading { read_legend }
 
 with test_tabs
 
@@ -63,5 +65,30 @@ test "his left is labeled on the side where his left cuff is, whichever way he f
     expect (tab.bounding_box(css(".claimant [data-panel=left_cuff]")).x - middle).sign() == side
     expect (tab.bounding_box(css(".hand", text: "his left")).x - middle).sign() == side
     tab.click("Turn him around")
+  }
+}
+
+test "on every panel the man, the glass, its tags, its notes and the chart agree" {
+  set_time_limit(120s)
+  (bill, has_waistcoat) = each((7, false), (12, true))
+  tab = open_tab("/?bill={bill}")
+  legend = read_legend(tab)
+  panels = tab.texts(css(".glass [role=tab]"))
+  expect panels.size == 10
+  for panel in panels {
+    tab.click(panel)
+    seen = legend.read_marks(tab, ".glass", panel)
+    expect legend.read_man(tab, ".claimant", panel) == seen
+    expect tab.texts(css(".glass .tag")).sorted() == seen.creases.sorted()
+    expect tab.texts(css(".scorch-chart [aria-current]")).join(" ").to_int() == seen.shade
+
+    ironers = legend.cards.filter(card => card.irons == panel)
+    rumplers = legend.cards.filter(card => card.creases.has(panel))
+    expect tab.texts(css("dd:first-of-type .pose-name")) == ironers.map(card => card.title)
+    expect tab.texts(css("dd:last-of-type .pose-name")) == rumplers.map(card => card.title)
+
+    is_covered = has_waistcoat and panel is "front" | "paunch" | "back"
+    expect tab.is_visible("Under the waistcoat.") == is_covered
+    if is_covered { expect seen == Sighting { panel } }
   }
 }

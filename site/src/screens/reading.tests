@@ -65,6 +65,13 @@ pub fn Legend.read_marks(self, tab: BrowserTab, inside: Str, panel: Str) -> Sigh
   seen
 }
 
+// The same for a panel of the man who's in this part of the page.
+pub fn Legend.read_man(self, tab: BrowserTab, inside: Str, panel: Str) -> Sighting {
+  piece = "{inside} [data-panel={panel.replace(" ", "_")}]"
+  expect tab.is_visible(css(piece))
+  @read_marks(tab, piece, panel)
+}
+
 fn only_match(key: [Color], color: Color) -> Int {
   expect key.count(it => it == color) == 1
   key.find(color) else panic("it was just counted")
