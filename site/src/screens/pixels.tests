@@ -1,0 +1,177 @@
+// The other tests read the page's elements, which a style could still fade, recolor or cover. These
+// read what Chromium painted. The scripts in test/ run them.
+import colors { Color }
+import test_tabs { BrowserTab, browser_only, css, open_tab, wait }
+import ./helpers { perform }
+import ./reading { Legend, read_legend }
+
+port Screenshots {
+  open(name: Str)
+
+  // Part of the screenshot that's open, as the red, green and blue of each pixel.
+  crop(x: Int, y: Int, width: Int, height: Int) -> List<u8>
+}
+
+with test_tabs
+with Screenshots = process("../../../host/screenshots.mjs")
+
+const pixel_ratio = 2.0
+
+// Fewer pixels than this may be only the blur where two other colors meet.
+const speck = 12
+
+data Picture { width: Int, pixels: List<Color> }
+
+fn photograph(tab: BrowserTab, subject: Str) {
+  name = "{subject}-{tab.address().replace("/?bill=", "")}"
+  wait(400ms)  // He may be turning around.
+  tab.screenshot(name)
+  Screenshots.open(name)
+}
+
+// The part of the last photograph where this element is.
+fn picture_of(tab: BrowserTab, selector: Str) -> Picture {
+  box = tab.bounding_box(css(selector))
+  width = in_pixels(box.width)
+  bytes = Screenshots.crop(in_pixels(box.x), in_pixels(box.y), width, in_pixels(box.height))
+  Picture { width, pixels: bytes.chunks(3).map(rgb => colors.rgb(rgb[0], rgb[1], rgb[2])) }
+}
+
+fn in_pixels(length: F64) -> Int {
+  (length * pixel_ratio).round().to_int() else panic("this isn't a length")
+}
+
+fn Picture.percent_in(self, color: Color) -> Int {
+  100 * Int(@pixels.count(pixel => pixel == color)) / @pixels.size
+}
+
+// A crease is its chalk on one side, and that with some white in it on the other.
+fn is_chalked(pixel: Color, chalk: Color) -> Bool {
+  (seen, pure) = (ink_in(pixel), ink_in(chalk))
+  strength = (seen[0] + seen[1] + seen[2]) / (pure[0] + pure[1] + pure[2])
+  0.65 < strength < 1.02 and every i in 0..3 { (seen[i] - strength * pure[i]).abs() < 4.0 }
+}
+
+fn ink_in(color: Color) -> [F64; 3] {
+  [F64(255 - color.red()), F64(255 - color.green()), F64(255 - color.blue())]
+}
+
+// How many separate patches of this chalk there are.
+fn Picture.pieces_of(self, chalk: Color) -> Int {
+  var is_left = @pixels.map(pixel => is_chalked(pixel, chalk)), pieces = 0
+  for start in 0..is_left.size {
+    if not is_left[start] { continue }
+
+    var waiting: List<Int> = [start], area = 0
+    while waiting.pop() is some(at) {
+      if not (0 <= at < is_left.size and is_left[at]) { continue }
+
+      is_left[at] = false
+      area += 1
+      waiting.extend([at - 1, at + 1, at - @width, at + @width])
+    }
+
+    if area >= speck { pieces += 1 }
+  }
+
+  pieces
+}
+
+// The name tags are edged in chalk too, so they're blanked.
+fn picture_without_tags(tab: BrowserTab, swatch: Str) -> Picture {
+  var picture = picture_of(tab, swatch)
+  if tab.count(css("{swatch} .tag")) == 0 { return picture }
+
+  frame = tab.bounding_box(css(swatch))
+  for tag in tab.bounding_boxes(css("{swatch} .tag")) {
+    (left, top) = (tag.x - frame.x - 2.0, tag.y - frame.y - 2.0)
+    for y in in_pixels(top)..in_pixels(top + tag.height + 4.0) {
+      for x in in_pixels(left)..in_pixels(left + tag.width + 4.0) {
+        picture.pixels[y * picture.width + x] = colors.rgb(255, 255, 255)
+      }
+    }
+  }
+
+  picture
+}
+
+// The newest crease is in one piece, and each newer crease cuts an older one once more.
+fn expect_swatch_painted(tab: BrowserTab, legend: Legend, swatch: Str, panel: Str) {
+  drawn = legend.read_marks(tab, swatch, panel)
+  picture = picture_without_tags(tab, swatch)
+  for index, card in legend.cards {
+    pieces = if drawn.creases.find(card.title) is some(layer) {
+      drawn.creases.size - layer
+    } else {
+      0
+    }
+
+    expect (panel, card.title, picture.pieces_of(legend.chalks[index]))
+      == (panel, card.title, Int(pieces))
+  }
+
+  shade = legend.shades.find_where(color => picture.percent_in(color) >= 5)
+  expect (panel, shade.map(index => Int(index) + 1)) == (panel, drawn.shade)
+}
+
+// His creases are too small to count the pieces of.
+fn expect_man_painted(tab: BrowserTab, legend: Legend, man: Str, panel: Str) {
+  drawn = legend.read_man(tab, man, panel)
+  piece = "{man} [data-panel={panel.replace(" ", "_")}]"
+  for index, card in legend.cards {
+    layer = drawn.creases.find(card.title) else continue
+    crease = picture_of(tab, "{piece} :nth-child({layer + 1} of .crease)")
+    expect crease.pixels.count(pixel => is_chalked(pixel, legend.chalks[index])) >= speck
+  }
+
+  if drawn.shade is some(shade) {
+    expect picture_of(tab, "{piece} .scorch").percent_in(legend.shades[shade - 1]) >= 5
+  }
+}
+
+// These bills have all ten poses between them, and the darkest scorch and the palest. The last is
+// on a phone that's tall enough to need no scrolling.
+fn open_each_sample() -> BrowserTab {
+  (bill, width, height) = each((5, 1280, 800), (12, 1280, 800), (4, 360, 2400))
+  tab = open_tab("/?bill={bill}")
+  tab.resize(width, height, pixel_ratio)
+  tab
+}
+
+test "each mark of the evidence can be seen, in the color of its card or its shade" {
+  browser_only()
+  set_time_limit(120s)
+  tab = open_each_sample()
+  legend = read_legend(tab)
+  for panel in tab.texts(css("[role=tab]")) {
+    tab.click(panel)
+    photograph(tab, "evidence")
+    expect_swatch_painted(tab, legend, ".glass .swatch", panel)
+    expect_man_painted(tab, legend, ".claimant", panel)
+  }
+
+  for index, shade in legend.shades {
+    expect picture_of(tab, ".scorch-chart li:nth-child({index + 1})").percent_in(shade) >= 50
+  }
+
+  for index, chalk in legend.chalks {
+    expect picture_of(tab, ".cards li:nth-child({index + 1})").percent_in(chalk) >= 2
+  }
+}
+
+test "each difference in a verdict can be seen, on the men and side by side" {
+  browser_only()
+  set_time_limit(120s)
+  tab = open_each_sample()
+  legend = read_legend(tab)
+  perform(tab)
+  expect tab.is_visible("Not the same shirt")
+  for panel in tab.texts(css("[role=tab]")) {
+    tab.click(panel)
+    photograph(tab, "verdict")
+    for (man, exhibit) in [(".evidence", "first"), ("#performer", "last")] {
+      expect_swatch_painted(tab, legend, ".comparison figure:{exhibit}-of-type .swatch", panel)
+      expect_man_painted(tab, legend, man, panel)
+    }
+  }
+}
