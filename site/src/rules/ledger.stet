@@ -21,7 +21,37 @@ pub fn Ledger.docket(self, bill: Int) -> Docket {
   @dockets.first_where(docket => docket.bill == bill) else Docket { bill }
 }
 
-pub fn Ledger.file(edit self, docket: Docket) {
+pub type Entry = theory(List<Pose>) | jottings(Text) | performance(is_right: Bool) | hint
+
+pub fn Ledger.enter(edit self, bill: Int, entry: Entry) {
+  spec before = old @docket(bill)
+  claim every other: Int { other == bill or @docket(other) == (old self).docket(other) }
+  claim @docket(bill).theory == if entry is :theory(theory) { theory } else { before.theory }
+  claim @docket(bill).jottings
+    == if entry is :jottings(jottings) { jottings } else { before.jottings }
+
+  // A seal is earned by a right performance and nothing else, and is then never lost or changed.
+  claim @docket(bill).is_settled == (before.is_settled or entry == :performance(true))
+  claim if before.is_settled { @docket(bill).seal() == before.seal() }
+
+  // Until then, each wrong theory and each hint is counted.
+  spec is_mistake = entry == :performance(false) and not before.is_settled
+  spec is_help = entry == :hint and not before.is_settled
+  claim @docket(bill).wrong_theories == before.wrong_theories + if is_mistake { 1 } else { 0 }
+  claim @docket(bill).hints == before.hints + if is_help { 1 } else { 0 }
+
+  var docket = @docket(bill)
+  match entry {
+    :theory(theory) => docket.theory = theory
+    :jottings(jottings) => docket.jottings = jottings
+    :performance(is_right) => docket.note_performance(is_right)
+    :hint => docket.note_hint()
+  }
+
+  @file(docket)
+}
+
+fn Ledger.file(edit self, docket: Docket) {
   claim @docket(docket.bill) == docket
   claim every other in old @dockets { other.bill == docket.bill or @dockets.has(other) }
 
@@ -37,14 +67,14 @@ pub fn Docket.theory_for(self, case: Case) -> List<Pose> {
 }
 
 // A settled claim stays as it was settled, whatever he's asked to perform afterwards.
-pub fn Docket.note_performance(edit self, is_right: Bool) {
+fn Docket.note_performance(edit self, is_right: Bool) {
   claim if old @is_settled { self == old self } else { @is_settled == is_right }
 
   if @is_settled { return }
   if is_right { @is_settled = true } else { @wrong_theories += 1 }
 }
 
-pub fn Docket.note_hint(edit self) {
+fn Docket.note_hint(edit self) {
   if not @is_settled { @hints += 1 }
 }
 
@@ -55,6 +85,10 @@ pub table Seal | praise: Str {
 }
 
 pub fn Docket.seal(self) -> Seal? {
+  claim (result is not none) == @is_settled
+  claim (result == :gold) == (@is_settled and @wrong_theories + @hints == 0)
+  claim (result == :silver) == (@is_settled and 1 <= @wrong_theories + @hints <= 2)
+
   if not @is_settled { return none }
 
   match @wrong_theories + @hints {

@@ -1,0 +1,51 @@
+import json
+import test_tabs { BrowserTab, open_tab }
+import ./rules/ledger { Docket }
+import ./screens/helpers
+
+with test_tabs
+
+const key = "self-ironing-ledger"
+
+// A tab that's frozen, or in the back/forward cache, doesn't hear what another tab saves.
+fn open_tab_that_missed(docket: Docket) -> BrowserTab {
+  tab = open_tab("/?bill={docket.bill}")
+  tab.store(:local, key, json.encode(Ledger { dockets: [docket] }), is_heard: false)
+  tab
+}
+
+fn saved_dockets(tab: BrowserTab) -> List<Docket> {
+  json.decode<Ledger>(tab.stored(:local, key) else panic("nothing is saved")).dockets
+}
+
+test "a tab that missed a settlement doesn't take away its seal, its theory or its notes" {
+  settled = Docket {
+    bill: 1,
+    theory: [:flamingo, :teapot, :archer],
+    jottings: "Archer last",
+    is_settled: true,
+  }
+
+  tab = open_tab_that_missed(settled)
+  var expected = copy settled
+  match each("jot", "arrange", "Ask the clerk", "Have him perform it") {
+    "jot" => {
+      tab.type("Your notes", "?")
+      expected.jottings = "?"
+    }
+    "arrange" => {
+      helpers.arrange(tab, ["Teapot"])
+      expected.theory = [:teapot, :archer, :flamingo]
+    }
+    button => tab.click(button)
+  }
+
+  expect saved_dockets(tab) == [expected]
+}
+
+test "a tab that missed some wrong theories and hints adds its own to them" {
+  tab = open_tab_that_missed(Docket { bill: 1, wrong_theories: 2, hints: 5 })
+  (button, wrong_theories, hints) = each(("Have him perform it", 3, 5), ("Ask the clerk", 2, 6))
+  tab.click(button)
+  expect saved_dockets(tab) == [Docket { bill: 1, wrong_theories, hints }]
+}
