@@ -20,6 +20,7 @@ pub type Case {
 }
   claim is_order_of(@truth, @poses)
   claim @poses.size <= max_poses and @poses.all_distinct(pose => pose)
+  claim every place in 1..@poses.size { @poses[place - 1].title <= @poses[place].title }
   // Exactly one order fits what's shown.
   claim bears_out(@truth, @statements)
   claim every theory: List<Pose> {
@@ -48,7 +49,11 @@ fn bears_out(order: [Pose], statements: [Statement]) -> Bool {
 // Returns none if there are too many poses, or unless reasoning leads to the truth, both from
 // what's shown and from the bare shirt.
 pub fn Case.of(truth: [Pose], has_waistcoat: Bool = false, statements: [Statement] = []) -> Case? {
-  poses = truth.sorted_by(pose => pose.title)
+  claim if result is some(case) {
+    case.truth == truth and case.has_waistcoat == has_waistcoat and case.statements == statements
+  }
+
+  poses = alphabetical(truth)
   if poses.size > max_poses or not is_order_of(truth, poses) { return none }
   if not bears_out(truth, statements) { return none }
   if not can_deduce(truth, poses, has_waistcoat, statements) { return none }
@@ -57,7 +62,11 @@ pub fn Case.of(truth: [Pose], has_waistcoat: Bool = false, statements: [Statemen
   Case { truth, poses, has_waistcoat, statements }
 }
 
+pub fn alphabetical(poses: [Pose]) -> List<Pose> { poses.sorted_by(pose => pose.title) }
+
 fn can_deduce(truth: [Pose], poses: [Pose], has_waistcoat: Bool, statements: [Statement]) -> Bool {
+  claim terminates
+  claim never panics
   claim every theory: List<Pose> {
     if result and is_order_of(theory, poses) and looks_alike(theory, truth, has_waistcoat) {
       theory == truth or not bears_out(theory, statements)
@@ -114,6 +123,9 @@ fn findings_shown(truth: [Pose], poses: [Pose], has_waistcoat: Bool) -> List<Fin
     .flat_map(panel => examine(cloth_after(truth, panel), panel, poses))
 }
 
+// Only claims can ask this. The page has to compare the shirts.
+pub spec fn Case.is_solved_by(self, theory: [Pose]) -> Bool { theory == @truth }
+
 pub fn Case.evidence(self) -> Shirt {
   claim every panel: Panel { result.cloth(panel) == cloth_after(@truth, panel) }
 
@@ -125,7 +137,11 @@ pub fn Case.shades(self) -> Int {
   @poses.size + if @poses.has(trapeze) { draught } else { 0 }
 }
 
-pub fn Case.hides(self, panel: Panel) -> Bool { @has_waistcoat and panel.is_under_waistcoat }
+pub fn Case.hides(self, panel: Panel) -> Bool {
+  claim result == (@has_waistcoat and panel is :front | :paunch | :back)
+
+  @has_waistcoat and panel.is_under_waistcoat
+}
 
 // The panels on which a theory's shirt differs from the evidence.
 pub fn Case.differences(self, theory: [Pose]) -> List<Panel> {
@@ -145,7 +161,10 @@ pub fn Case.objection(self, theory: [Pose]) -> Clue? {
     clue.link(@poses).holds_in(@truth) and not clue.link(@poses).holds_in(theory)
   }
 
-  claim if result is some(:seen(finding)) { not @hides(finding.panel) }
+  claim if result is some(:heard(statement)) { @statements.has(statement) }
+  claim if result is some(:seen(finding)) {
+    not @hides(finding.panel) and finding.is_on(cloth_after(@truth, finding.panel), @poses)
+  }
 
   clues = clues_shown(@truth, @poses, @has_waistcoat, @statements)
   clues.first_where(clue => not clue.link(@poses).holds_in(theory))

@@ -1,12 +1,14 @@
 // Makes up cases from a seed. This only proposes them, and `Case.of` decides which are fair.
 import random { Rng }
-import ./case { Case, max_poses }
+import ./case { Case, alphabetical, max_poses }
 import ./poses { Pose }
 import ./testimony { Statement, Witness }
 
 // A case of this many poses, whose cards don't begin in the right order.
 pub fn deal(seed: Int, size: Size, has_waistcoat: Bool) -> Case {
   require 3 <= size <= max_poses
+  claim result.poses.size == size and not result.is_solved_by(result.poses)
+  claim result.has_waistcoat == has_waistcoat and result.statements.is_empty() != has_waistcoat
 
   var rng = random.new(seed)
   loop {
@@ -29,6 +31,10 @@ fn question(witness: Witness, truth: [Pose], edit rng: Rng) -> Statement? {
 
 // Puts him in the waistcoat, and sends home each witness that the case can do without.
 fn with_fewest(truth: [Pose], statements: [Statement]) -> Case? {
+  claim if result is some(case) {
+    case.is_solved_by(truth) and case.has_waistcoat and case.poses == alphabetical(truth)
+  }
+
   var case = try Case.of(truth, true, statements)
   for spare in statements {
     if Case.of(truth, true, case.statements.filter(other => other != spare)) is some(leaner) {

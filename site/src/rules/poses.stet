@@ -47,6 +47,8 @@ pub table rumples(pose: Pose, panel: Panel) -> Bool {
 
 // A pose only creases other parts than the one that it irons.
 claim every pose: Pose { not rumples(pose, pose.irons) }
+claim every pose: Pose { Panel.all.count(panel => rumples(pose, panel)) == 3 }
+claim Pose.all.count(pose => pose.scorches) == 3
 
 pub fn Panel.ironed_by(self) -> Pose {
   claim every pose: Pose { (pose.irons == self) == (pose == result) }
@@ -58,6 +60,8 @@ pub fn Panel.ironed_by(self) -> Pose {
 pub fn Panel.shows_from(self, is_behind: Bool) -> Bool {
   if is_behind { self is not :front | :paunch } else { self is not :yoke | :back | :tail }
 }
+
+claim every panel: Panel { panel.shows_from(false) or panel.shows_from(true) }
 
 pub fn Panel.rumpled_by(self) -> List<Pose> { Pose.all.filter(pose => rumples(pose, self)) }
 

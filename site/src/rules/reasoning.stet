@@ -32,12 +32,23 @@ fn strike_all(poses: [Pose], links: [Link]) -> Grid {
   }
 
   var grid = Grid {}
-  while grid.next_to_strike(poses, links) is some(square) { grid.struck.add(square) }
+  while grid.next_to_strike(poses, links) is some(square) {
+    decreases grid.open_among(squares(poses))
+
+    spec before = grid
+    grid.struck.add(square)
+    proof squares_are_all_there(poses, square.0, square.1)
+    proof striking_leaves_fewer(before, grid, square, squares(poses))
+  }
 
   grid
 }
 
 fn Grid.next_to_strike(self, poses: [Pose], links: [Link]) -> (Pose, Int)? {
+  claim if result is some((pose, place)) {
+    poses.has(pose) and 0 <= place < poses.size and @is_open(pose, place)
+  }
+
   for pose in poses {
     for place in 0..poses.size {
       if @is_open(pose, place) and @rules_out(pose, place, poses, links) { return (pose, place) }
@@ -85,4 +96,36 @@ fn Grid.is_open(self, pose: Pose, place: Int) -> Bool { not @struck.has((pose, p
 
 spec fn Grid.spares(self, order: [Pose]) -> Bool {
   every place in 0..order.size { @is_open(order[place], place) }
+}
+
+// The rest shows that the striking ends, because the grid runs out of open squares.
+spec fn squares(poses: [Pose]) -> [(Pose, Int)] { poses.flat_map(pose => row(pose, poses.size)) }
+
+spec fn row(pose: Pose, places: Size) -> [(Pose, Int)] {
+  range_list(0, places).map(place => (pose, place))
+}
+
+proof fn squares_are_all_there(poses: [Pose], pose: Pose, place: Int) {
+  require poses.has(pose) and 0 <= place < poses.size
+  claim squares(poses).has((pose, place))
+
+  prove row(pose, poses.size)[place] == (pose, place)
+}
+
+spec fn Grid.open_among(self, among: [(Pose, Int)]) -> Int {
+  among.count(square => not @struck.has(square))
+}
+
+proof fn striking_leaves_fewer(
+  before: Grid,
+  after: Grid,
+  square: (Pose, Int),
+  among: [(Pose, Int)],
+) {
+  require not before.struck.has(square) and after.struck.has(square)
+  require every other in among { after.struck.has(other) or not before.struck.has(other) }
+  claim after.open_among(among) + (if among.has(square) { 1 } else { 0 })
+    <= before.open_among(among)
+
+  if not among.is_empty() { striking_leaves_fewer(before, after, square, among[1..]) }
 }

@@ -43,6 +43,16 @@ pub proof fn later_scorches_are_paler(order: [Pose], earlier: Size, later: Size)
   claim shade_at(order, earlier) < shade_at(order, later)
 }
 
+pub proof fn the_iron_cools_by_one_or_three(order: [Pose], place: Size) {
+  require order.all_distinct(pose => pose) and place < order.size
+  claim shade_at(order, 0) == 0
+  claim shade_at(order, place + 1) - shade_at(order, place)
+    == if order[place] == :bat { 3 } else { 1 }
+}
+
+// He starts in a fresh shirt.
+claim every panel: Panel { cloth_after([], panel) == Cloth {} }
+
 // Whatever came before, a pose wipes the panel that it irons, lays its crease over any others on
 // the panels that it rumples, and leaves the rest alone.
 pub proof fn a_pose_always_does_the_same(done: [Pose], pose: Pose, order: [Pose], panel: Panel) {
@@ -53,4 +63,16 @@ pub proof fn a_pose_always_does_the_same(done: [Pose], pose: Pose, order: [Pose]
   claim if pose.irons == panel { after.is_empty() }
   claim if rumples(pose, panel) { after == before + [pose] }
   claim if pose.irons != panel and not rumples(pose, panel) { after == before }
+}
+
+// A pose only scorches the panel that it irons, in the iron's shade, and no scorch is ironed out.
+pub proof fn a_scorch_stays(done: [Pose], pose: Pose, order: [Pose], panel: Panel) {
+  require order == done + [pose] and not done.has(pose)
+
+  spec after = cloth_after(order, panel).scorch
+  claim if pose.irons == panel and pose.scorches {
+    after == shade_at(order, done.size)
+  } else {
+    after == cloth_after(done, panel).scorch
+  }
 }
