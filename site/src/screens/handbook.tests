@@ -1,5 +1,6 @@
 import test_tabs { css, open_tab }
 import ./helpers { creases_drawn }
+import ./reading { piece_of, read_legend }
 
 test "the handbook shows what each pose on the bill does to a fresh shirt" with test_tabs {
   tab = open_tab("/?bill=6")
@@ -15,4 +16,21 @@ test "the handbook shows what each pose on the bill does to a fresh shirt" with 
 
   tab.press("escape")
   expect tab.count(css(".entry")) == 0
+}
+
+// These two bills have all ten poses between them.
+test "each pose's pictures have the creases and the scorch that its card names" with test_tabs {
+  set_time_limit(120s)
+  tab = open_tab("/?bill={each(6, 12)}")
+  cards = read_legend(tab).cards
+  tab.click("Book of poses")
+  for index, card in cards {
+    figures = ":nth-child({index + 1} of .entry) figure"
+    creased = card.creases.map(panel => piece_of(figures, panel) + " .crease")
+    expect creased.all(
+      crease => tab.is_visible(css("{crease}[data-pose={card.title.lower_ascii()}]"))
+    )
+    expect tab.count(css("{figures} .crease")) == tab.count(css(creased.join(", ")))
+    expect tab.is_visible(css("{piece_of(figures, card.irons)} .scorch")) == card.scorches
+  }
 }

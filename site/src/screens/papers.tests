@@ -1,4 +1,5 @@
 import test_tabs { css, open_tab }
+import ./reading { read_legend }
 
 with test_tabs
 
@@ -47,5 +48,33 @@ test "the knife-thrower tells it in the order in which it happened" {
   expect tab.texts(css(".testimony p"))[..2] == [
     "The knife-thrower: He took aim. The very next thing, he tied himself up. I miss nothing.",
     "The Archer came straight before the Pretzel.",
+  ]
+}
+
+test "the laws say what the cloth does, and their pictures show it" {
+  tab = open_tab("/?bill=7")
+  expect tab.texts(css(".laws li")) == [
+    "A newer crease cuts across an older one.",
+    "Ironing wipes a panel clean.",
+    "Each pose cools the iron by one shade.",
+    "The Bat, on the trapeze, cools it by three.",
+  ]
+
+  legend = read_legend(tab)
+  var pictures = List<Text>()
+  for law in 1..=4 {
+    samples = ["first", "last"].map(side => {
+      seen = legend.read_marks(tab, ".laws li:nth-child({law}) svg > g:{side}-of-type", "")
+      if seen.shade is some(shade) { "shade {shade}" } else { "[{seen.creases.join(" ")}]" }
+    })
+
+    pictures.push(samples.join(" to "))
+  }
+
+  expect pictures == [
+    "[Teapot] to [Teapot Magistrate]",
+    "[Teapot Magistrate] to []",
+    "shade 4 to shade 5",
+    "shade 4 to shade 7",
   ]
 }

@@ -85,3 +85,14 @@ test "a wrong theory counts even if the page is reloaded partway through it" {
   expect tab.is_visible("Lightly creased")
   expect tab.texts(css(".tally")) == ["1 wrong theory and 0 words from the clerk."]
 }
+
+test "he jumps from pose to pose if the browser asks for less motion, and otherwise he moves" {
+  is_reduced = each(false, true)
+  tab = open_tab("/?bill=1")
+  tab.set_reduced_motion(is_reduced)
+  tab.set_frame_rate(10)
+  tab.click("Have him perform it")
+  before = tab.attribute(css("#performer .trunks"), "transform")
+  wait(400ms)
+  expect (tab.attribute(css("#performer .trunks"), "transform") == before) == is_reduced
+}

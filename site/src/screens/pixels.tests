@@ -3,7 +3,7 @@
 import colors { Color }
 import test_tabs { BrowserTab, browser_only, css, open_tab, wait }
 import ./helpers { perform }
-import ./reading { Legend, read_legend }
+import ./reading { Legend, piece_of, read_legend }
 
 port Screenshots {
   open(name: Str)
@@ -117,7 +117,7 @@ fn expect_swatch_painted(tab: BrowserTab, legend: Legend, swatch: Str, panel: St
 // His creases are too small to count the pieces of.
 fn expect_man_painted(tab: BrowserTab, legend: Legend, man: Str, panel: Str) {
   drawn = legend.read_man(tab, man, panel)
-  piece = "{man} [data-panel={panel.replace(" ", "_")}]"
+  piece = piece_of(man, panel)
   for index, card in legend.cards {
     layer = drawn.creases.find(card.title) else continue
     crease = picture_of(tab, "{piece} :nth-child({layer + 1} of .crease)")

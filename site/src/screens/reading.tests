@@ -67,10 +67,12 @@ pub fn Legend.read_marks(self, tab: BrowserTab, inside: Str, panel: Str) -> Sigh
 
 // The same for a panel of the man who's in this part of the page.
 pub fn Legend.read_man(self, tab: BrowserTab, inside: Str, panel: Str) -> Sighting {
-  piece = "{inside} [data-panel={panel.replace(" ", "_")}]"
+  piece = piece_of(inside, panel)
   expect tab.is_visible(css(piece))
   @read_marks(tab, piece, panel)
 }
+
+pub fn piece_of(man: Str, panel: Str) -> Text { "{man} [data-panel={panel.replace(" ", "_")}]" }
 
 fn only_match(key: [Color], color: Color) -> Int {
   expect key.count(it => it == color) == 1
