@@ -35,10 +35,8 @@ fn strike_all(poses: [Pose], links: [Link]) -> Grid {
   while grid.next_to_strike(poses, links) is some(square) {
     decreases grid.open_among(squares(poses))
 
-    spec before = grid
     grid.struck.add(square)
     proof squares_are_all_there(poses, square.0, square.1)
-    proof striking_leaves_fewer(before, grid, square, squares(poses))
   }
 
   grid
@@ -114,18 +112,4 @@ proof fn squares_are_all_there(poses: [Pose], pose: Pose, place: Int) {
 
 spec fn Grid.open_among(self, among: [(Pose, Int)]) -> Int {
   among.count(square => not @struck.has(square))
-}
-
-proof fn striking_leaves_fewer(
-  before: Grid,
-  after: Grid,
-  square: (Pose, Int),
-  among: [(Pose, Int)],
-) {
-  require not before.struck.has(square) and after.struck.has(square)
-  require every other in among { after.struck.has(other) or not before.struck.has(other) }
-  claim after.open_among(among) + (if among.has(square) { 1 } else { 0 })
-    <= before.open_among(among)
-
-  if not among.is_empty() { striking_leaves_fewer(before, after, square, among[1..]) }
 }
