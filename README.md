@@ -6,34 +6,56 @@ Click the parts of his shirt to put them under the glass, and turn him around to
 
 It's written in Stet, whose pages are experimental. It has only been tried in Chromium.
 
-    stet run --watch    # serves it, and needs Node 22.15 or later
-    stet test           # some of the tests need Chromium
+    stet run --watch     # serves it, and needs Node 22.15 or later
+    stet test            # some of the tests need Chromium
+    stet test --scripts  # also checks the painted pixels, so run it after changing a style
     stet prove
-    stet release        # writes the site to site/dist
+    stet release         # writes the site to site/dist
 
 ## The rules
 
-- He starts in a fresh shirt, and does each pose on the bill once.
+- He starts in a fresh shirt, and does each pose on the bill once. A bill has at most eight poses.
 - A pose wipes one panel clean, and always creases the same three others. A newer crease cuts across an older one.
 - Three of the poses scorch the panel that they iron. The iron starts at shade 1 and cools by one shade with each pose, or by three on the trapeze.
 - The waistcoat hides his front, paunch and back while you investigate. It comes off for a performance, so that the whole shirts are compared.
 - Witnesses tell the truth. They supply what the waistcoat hides.
+- Every mark can be seen. Each pose has its own chalk, and each of the ten shades is paler than the one before.
+- A bill's number always names the same case, since theories, notes, seals and links go by it.
+- A seal is never lost or changed, even by a tab that's out of date. (Browsers don't lock their storage, so of two saves within a few milliseconds, one may be lost.)
+
+## What's checked at run time
+
+A case can only be made by `Case.of`. On every call, that checks that there are at most eight poses, that the statements are true, and that elimination on a grid of poses and places, with no guessing, reaches the answer.
 
 ## What's proved
 
-A case can only be made by `Case.of`, which checks on every call that elimination on a grid of poses and places, with no guessing, reaches the answer. For every case that passes that check, it's proved that:
+The proofs are about values. They stop where a value is drawn, worded or saved.
+
+For every case that passes the check:
 
 - Exactly one order fits the uncovered panels and the statements.
 - Every wrong order leaves different marks on at least one panel, and the panels reported as different are just those that are.
-- The clerk has an objection to every wrong order, and none to the right one. It's true of what really happened, and is never about a panel under the waistcoat.
+- The clerk has an objection to every wrong order, and none to the right one. It's true of what really happened, and comes from an uncovered panel or one of the bill's statements.
+- Every scorch, on the evidence or at any point in a performance, has a shade on the case's chart, and each of those has a color.
+- The cards are the case's poses, once each, whatever theory was saved.
 
-It's also proved that a pose wipes and creases the same panels whatever came before it, that the iron's shade gets paler with every pose, and that a later performance doesn't change a settled claim.
+And besides:
+
+- The shirt starts with no marks. A pose wipes one panel and creases three others, whatever came before it. Three poses scorch, the iron cools by one shade or by three, and no scorch is ironed out.
+- Each witness's statement allows just the spacing that it should, such as exactly one pose between for the clown. No two poses share a name, a deed or a smell.
+- The elimination always ends, and doesn't panic.
+- If the tour deals a case, its cards don't start in the answer, and it has witnesses just when it has the waistcoat.
+- An entry in the ledger changes only its own part of its own bill. A bill is settled only by a performance that's entered as right, and its seal then never changes. Until then every wrong theory and hint is counted: none earns gold, one or two silver, and more bronze. This assumes that the two counts add up without overflow.
 
 ## What's only tested
 
-- That each bill passes the check. The first 150 are made, and the first 16 are also solved by trying every order, with a check that the deduction needs each of their witnesses. The tour searches until it finds a case, and that search isn't proved to end.
-- All that's drawn and said: that any two creases on a panel cross, with the newer on top, their colors and names, the scorches' exact shades, that the waistcoat hides what it should, and the wording of the clerk and the witnesses. So that a wrong shirt is *visibly* different rests on these tests as well as on the proof.
-- The controls, the performance, the seals, saving, two tabs at once, and fitting a phone.
+- **That each bill passes the check.** The tour searches until it finds a case, and that search isn't proved to end. The first 1,000 bills, and others at random, are solved by trying every order, with a check that the deduction needs each of their witnesses. The solver, rules/sleuth.tests, shares no code with the rules.
+- **That the page shows enough.** Bills 1 to 18, and two with huge numbers, are solved from just the cards' words, the colors of the marks and the witnesses' own words. The 18 are then played to a gold seal.
+- **That a number keeps its case.** rules/golden/bills.txt records the first 150, and six far along the tour.
+- **That the right marks are drawn,** on the man, under the glass, in the book of poses and in the verdict, on two or three bills each. The poster's act has ten poses and isn't a case, so its shades are only tested too.
+- **That they can be seen.** Every shade is measured against the next, and every chalk against the others, for ordinary color vision. Any two creases on a panel cross. On bills 4, 5 and 12, one of them at a phone's width, Chromium's pixels are read back: each crease and scorch is painted in its color, and under the glass and in the verdict each newer crease cuts the older ones. So that a wrong shirt is *visibly* different rests on these tests as well as on the proof.
+- **The wording** of every witness and deed, the clerk and the laws of the cloth. Nothing checks that the memos are true.
+- The controls, the performance, what the page enters in the ledger, saving, two tabs at once, a tab that's out of date, reduced motion, and fitting a phone.
 
 ## The code
 
@@ -43,5 +65,7 @@ It's also proved that a pose wipes and creases the same panels whatever came bef
 | art/ | The puppet and his poses, the creases, the ring and the lettering |
 | screens/ | The poster, the assessment and the performance |
 | office.stet | What's saved in the browser |
+
+The scripts in test/ run screens/pixels.tests, for which host/screenshots.mjs decodes the screenshots.
 
 It uses Stet's look, icons, dialog, tabs and extra/sortable. It leaves out extra/zoomable, because the glass lays one panel out flat with its creases named, which panning over the picture wouldn't do. It leaves out tooltips too, since every control has its words on it.
