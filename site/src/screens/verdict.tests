@@ -29,3 +29,11 @@ test "the verdict draws both shirts, on the men and side by side, wherever they 
     }
   }
 }
+
+test "a second wrong theory of the very last bill gets its verdict" {
+  tab = open_tab("/?bill=9223372036854775806")
+  perform(tab)
+  tab.click("Think again")
+  perform(tab)
+  expect tab.is_visible("Not the same shirt")
+}
