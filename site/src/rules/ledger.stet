@@ -85,6 +85,7 @@ pub table Seal | praise: Str {
 }
 
 pub fn Docket.seal(self) -> Seal? {
+  claim never panics
   claim (result is not none) == @is_settled
   claim (result == :gold) == (@is_settled and @wrong_theories + @hints == 0)
   claim (result == :silver) == (@is_settled and 1 <= @wrong_theories + @hints <= 2)

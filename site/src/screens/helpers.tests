@@ -31,10 +31,11 @@ pub fn perform(tab: BrowserTab) {
 
 // Opens a bill with a theory already arranged, which is quicker than moving the cards.
 pub fn open_with_theory(bill: Int, theory: [Pose]) -> BrowserTab {
-  tab = open_tab("/?bill={bill}")
-  tab.store(:local, "self-ironing-ledger", json.encode(Ledger {
-    dockets: [Docket { bill, theory }],
-  }))
+  open_with_docket(Docket { bill, theory })
+}
 
+pub fn open_with_docket(docket: Docket) -> BrowserTab {
+  tab = open_tab("/?bill={docket.bill}")
+  tab.store(:local, "self-ironing-ledger", json.encode(Ledger { dockets: [docket] }))
   tab
 }

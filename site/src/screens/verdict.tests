@@ -1,6 +1,8 @@
 import test_tabs { css, open_tab }
+import ../rules/ledger { Docket }
+import ../rules/poses { Pose }
 import ../rules/sleuth { act_out }
-import ./helpers { perform }
+import ./helpers { open_with_docket, perform }
 import ./reading { read_legend }
 
 with test_tabs
@@ -36,4 +38,23 @@ test "a second wrong theory of the very last bill gets its verdict" {
   tab.click("Think again")
   perform(tab)
   expect tab.is_visible("Not the same shirt")
+}
+
+const first_and_last: List<(Int, List<Pose>)> = [
+  (1, [:flamingo, :teapot, :archer]),
+  (Int.max_value() - 1, [:concertina, :archer, :owl, :magistrate, :teapot, :flamingo]),
+]
+
+test "a performance ends in its verdict and a remark, however large the docket's numbers are" {
+  set_time_limit(120s)
+  (bill, truth) = each(first_and_last)
+  wrong_theories = each(0, 2, Int.max_value() - 1)
+  hints = each(0, Int.max_value())
+  is_right = each(false, true)
+  theory = if is_right { truth } else { truth.reversed() }
+  tab = open_with_docket(Docket { bill, theory, wrong_theories, hints })
+  perform(tab)
+  expect tab.is_visible(if is_right { "Claim settled" } else { "Not the same shirt" })
+  expect tab.is_visible(css("#performer .remark"))
+  expect tab.is_visible(css(".seal-bronze")) == (is_right and max(wrong_theories, hints) > 2)
 }
