@@ -45,7 +45,7 @@ And besides:
 - Each witness's statement allows just the spacing that it should, such as exactly one pose between for the clown. No two poses share a name, a deed or a smell.
 - The elimination always ends, and doesn't panic.
 - If the tour deals a case, its cards don't start in the answer, and it has witnesses just when it has the waistcoat.
-- An entry in the ledger changes only its own part of its own bill. A bill is settled only by a performance that's entered as right, and its seal then never changes. Until then every wrong theory and hint is counted: none earns gold, one or two silver, and more bronze. This assumes that the two counts add up without overflow.
+- An entry in the ledger changes only its own part of its own bill. A bill is settled only by a performance that's entered as right, and its seal then never changes. Until then every wrong theory and hint is counted: none earns gold, one or two silver, and more bronze.
 
 ## What's only tested
 

@@ -92,7 +92,7 @@ pub fn Docket.seal(self) -> Seal? {
 
   if not @is_settled { return none }
 
-  match @wrong_theories + @hints {
+  match i128(@wrong_theories) + @hints {
     0 => Seal.gold
     1 | 2 => Seal.silver
     else => Seal.bronze

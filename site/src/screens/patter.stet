@@ -1,4 +1,5 @@
 // His remarks, which are very brief.
+import ../rules/ledger { Docket }
 import ../rules/poses { Panel, Pose }
 
 pub table remark_on(panel: Panel) -> Str {
@@ -30,9 +31,12 @@ pub table remark_during(pose: Pose) -> Str {
 const denials: List<Text> = ["No.", "Not my shirt.", "I would remember.", "Amateur work.", "Hm."]
 const admissions: List<Text> = ["Yes.", "That is how.", "I regret nothing.", "Ta-da.", "Quite."]
 
-pub fn closing_remark(is_right: Bool, occasion: Int) -> Text {
+// The docket only stirs the choice, so its sum may wrap.
+pub fn closing_remark(is_right: Bool, docket: Docket) -> Text {
+  claim never panics
+
   remarks = if is_right { admissions } else { denials }
-  remarks[occasion.floor_mod(remarks.size)]
+  remarks[(docket.bill +% docket.wrong_theories).floor_mod(remarks.size)]
 }
 
 // The management is less brief.

@@ -25,7 +25,7 @@ pub view Performance(case: Case, theory: [Pose], docket: Docket, on.leave) {
   live ringed = @differences.filter(_ => @is_over)
   live costume = Costume { shirt: Shirt(theory[..@done]), ringed: @ringed }
   live remark: Text = if @is_over {
-    closing_remark(@differences.is_empty(), docket.bill + docket.wrong_theories)
+    closing_remark(@differences.is_empty(), docket)
   } else if theory.get(@step) is some(pose) and @done > @step {
     remark_during(pose)
   } else {
