@@ -1,4 +1,4 @@
-import test_tabs { css, open_tab }
+import test_tabs { BrowserTab, css, open_tab, wait }
 import ../rules/ledger { Docket }
 import ../rules/poses { Pose }
 import ../rules/sleuth { act_out }
@@ -57,4 +57,26 @@ test "a performance ends in its verdict and a remark, however large the docket's
   expect tab.is_visible(if is_right { "Claim settled" } else { "Not the same shirt" })
   expect tab.is_visible(css("#performer .remark"))
   expect tab.is_visible(css(".seal-bronze")) == (is_right and max(wrong_theories, hints) > 2)
+}
+
+fn is_in_window(tab: BrowserTab, selector: Str, height: Int) -> Bool {
+  box = tab.bounding_box(css(selector))
+  box.y >= 0.0 and box.y + box.height <= F64(height)
+}
+
+test "on a tablet, the page doesn't jump past the verdict as it's given" {
+  tab = open_tab("/?bill=12")
+  tab.resize(768, 1024)
+  perform(tab)
+  expect is_in_window(tab, ".stamp", 1024)
+}
+
+test "Enter, pressed too late to skip, doesn't throw the verdict away" {
+  tab = open_tab("/?bill=1")
+  tab.set_frame_rate(4)
+  tab.click("Have him perform it")
+  expect tab.is_focused("Skip to the end")
+  wait(7s)
+  tab.press("enter")
+  expect tab.is_visible("Not the same shirt")
 }
