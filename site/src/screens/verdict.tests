@@ -80,3 +80,26 @@ test "Enter, pressed too late to skip, doesn't throw the verdict away" {
   tab.press("enter")
   expect tab.is_visible("Not the same shirt")
 }
+
+test "in any window, a verdict opens on both shirts, and stays until it's tabbed out of" {
+  set_time_limit(120s)
+  (width, height) = each((360, 560), (800, 360), (768, 1024), (900, 700), (1280, 600))
+  is_right = each(false, true)
+  (bill, truth) = first_and_last[0]
+  tab = open_with_docket(Docket { bill, theory: if is_right { truth } else { truth.reversed() } })
+  tab.resize(width, height)
+  tab.set_frame_rate(4)
+  tab.click("Have him perform it")
+  if each("skip", "watch") == "skip" { tab.click("Skip to the end") } else { wait(7s) }
+
+  tab.press("enter")
+  expect tab.is_visible(if is_right { "Claim settled" } else { "Not the same shirt" })
+  for man in [".evidence", "#performer"] { expect is_in_window(tab, "{man} .man", height) }
+
+  way_on = if is_right { "On to the next bill" } else { "Think again" }
+  for _ in 0..3 {
+    if not tab.is_focused(way_on) { tab.press("tab") }
+  }
+
+  expect tab.is_focused(way_on)
+}
