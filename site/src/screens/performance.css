@@ -37,9 +37,9 @@
   text-transform: uppercase;
 }
 
-/* The two men stay side by side, however narrow the screen is. */
+/* The two men stay side by side, however narrow the screen is, and leave room for the stamp. */
 @media (max-width: 62rem) {
-  .performance { flex: none; grid-template: calc(46vw + 5rem) auto auto / minmax(0, 1fr) minmax(0, 1fr); gap: 0.5rem; }
+  .performance { flex: none; grid-template: min(46vw + 5rem, 100svh - 5rem) auto auto / minmax(0, 1fr) minmax(0, 1fr); gap: 0.5rem; }
   .outcome { grid-column: 1 / -1; }
   .skip { margin-bottom: 0; }
 }

@@ -42,9 +42,15 @@ pub view Performance(case: Case, theory: [Pose], docket: Docket, on.leave) {
 
   fn advance(milliseconds: F64) {
     @time = min(@time + milliseconds, running_time(theory))
+    if @is_over { give_verdict() }
+  }
 
-    // Both men end up turned so that a difference is in view.
-    if @is_over and @differences.first() is some(panel) { @gaze.look_at(panel) }
+  // Both men end up in view, and turned so that a difference shows. No button gets the focus, or a
+  // key that was meant for Skip would press it.
+  fn give_verdict() {
+    if @differences.first() is some(panel) { @gaze.look_at(panel) }
+    Window.focus("verdict")
+    Window.scroll_into_view("performer")
   }
 
   <main class="performance">
@@ -78,7 +84,7 @@ pub view Performance(case: Case, theory: [Pose], docket: Docket, on.leave) {
           performed={@costume.shirt}
           gaze={edit @gaze}
         />
-        <button class="primary" autofocus on.click={on.leave()}>"Think again"</button>
+        <button class="primary" on.click={on.leave()}>"Think again"</button>
       }
     </section>
     <section class="sheet running-order" aria-label="The running order">

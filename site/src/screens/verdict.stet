@@ -10,7 +10,7 @@ import ./parts { Rosette }
 
 pub view Settlement(docket: Docket, on.leave) {
   <div class="settlement">
-    <h2 class="stamp upheld">"Claim settled"</h2>
+    <h2 id="verdict" class="stamp upheld" tabindex="-1">"Claim settled"</h2>
     <p>"The shirts agree in every crease. The Company will pay for one of them."</p>
     if docket.seal() is some(seal) {
       <Rosette seal={seal}/>
@@ -24,14 +24,14 @@ pub view Settlement(docket: Docket, on.leave) {
       <p><b>"That ends the season. He has announced a tour."</b></p>
     }
   </div>
-  <a class="button primary" autofocus href="?bill={docket.bill + 1}">"On to the next bill"</a>
+  <a class="button primary" href="?bill={docket.bill + 1}">"On to the next bill"</a>
   <button on.click={on.leave()}>"Look again"</button>
 }
 
 pub view Discrepancies(panels: [Panel], evidence: Shirt, performed: Shirt, edit gaze: Gaze) {
   live panel = if panels.has(@gaze.panel) { @gaze.panel } else { panels[0] }
 
-  <h2 class="stamp">"Not the same shirt"</h2>
+  <h2 id="verdict" class="stamp" tabindex="-1">"Not the same shirt"</h2>
   <p class="count">"They differ in {panels.size.with_noun("place", "places")}:"</p>
   <tabs.Tabs
     id="differences"
