@@ -1,7 +1,8 @@
 // The other tests read the page's elements, which a style could still fade, recolor or cover. These
 // read what Chromium painted. The scripts in test/ run them.
 import colors { Color }
-import test_tabs { BrowserTab, browser_only, css, open_tab, wait }
+import palette
+import test_tabs { BoundingBox, BrowserTab, browser_only, css, open_tab, wait }
 import ./helpers { perform }
 import ./reading { Legend, piece_of, read_legend }
 
@@ -31,7 +32,10 @@ fn photograph(tab: BrowserTab, subject: Str) {
 
 // The part of the last photograph where this element is.
 fn picture_of(tab: BrowserTab, selector: Str) -> Picture {
-  box = tab.bounding_box(css(selector))
+  picture_in(tab.bounding_box(css(selector)))
+}
+
+fn picture_in(box: BoundingBox) -> Picture {
   width = in_pixels(box.width)
   bytes = Screenshots.crop(in_pixels(box.x), in_pixels(box.y), width, in_pixels(box.height))
   Picture { width, pixels: bytes.chunks(3).map(rgb => colors.rgb(rgb[0], rgb[1], rgb[2])) }
@@ -174,4 +178,43 @@ test "each difference in a verdict can be seen, on the men and side by side" {
       expect_man_painted(tab, legend, man, panel)
     }
   }
+}
+
+// WCAG asks this of the sign that a control has the focus.
+const least_contrast = 3.0
+
+// Presses Tab, and expects the control that's left to lose enough paint to ring it.
+fn expect_focus_painted(tab: BrowserTab) {
+  control = tab.name_of(css(":focus"))
+  box = tab.bounding_box(css(":focus"))
+  surround = BoundingBox {
+    x: box.x - 8.0,
+    y: box.y - 8.0,
+    width: box.width + 16.0,
+    height: box.height + 16.0,
+  }
+
+  photograph(tab, "focus")
+  focused = picture_in(surround)
+  tab.press("tab")
+  photograph(tab, "focus")
+  left = picture_in(surround)
+
+  var changed = 0
+  for at, pixel in focused.pixels {
+    if pixel != left.pixels[at] and palette.contrast(pixel, left.pixels[at]) >= least_contrast {
+      changed += 1
+    }
+  }
+
+  expect (control, changed >= in_pixels(2.0 * (box.width + box.height) * pixel_ratio))
+    == (control, true)
+}
+
+test "the focus can be seen on the masthead's red" {
+  browser_only()
+  tab = open_tab("/?bill=2")
+  tab.resize(1280, 800, pixel_ratio)
+  tab.press("tab")
+  expect_focus_painted(tab)
 }
