@@ -3,7 +3,7 @@
 import colors { Color }
 import palette
 import test_tabs { BoundingBox, BrowserTab, browser_only, css, open_tab, wait }
-import ./helpers { perform }
+import ./helpers { open_with_theory, perform }
 import ./reading { Legend, piece_of, read_legend }
 
 port Screenshots {
@@ -24,7 +24,7 @@ const speck = 12
 data Picture { width: Int, pixels: List<Color> }
 
 fn photograph(tab: BrowserTab, subject: Str) {
-  name = "{subject}-{tab.address().replace("/?bill=", "")}"
+  name = "{subject}-{tab.address().cut('=').1 else "poster"}"
   wait(400ms)  // He may be turning around.
   tab.screenshot(name)
   Screenshots.open(name)
@@ -183,10 +183,8 @@ test "each difference in a verdict can be seen, on the men and side by side" {
 // WCAG asks this of the sign that a control has the focus.
 const least_contrast = 3.0
 
-// Presses Tab, and expects the control that's left to lose enough paint to ring it.
-fn expect_focus_painted(tab: BrowserTab) {
-  control = tab.name_of(css(":focus"))
-  box = tab.bounding_box(css(":focus"))
+// Presses Tab, and says whether enough paint changes around the control that it leaves to ring it.
+fn loses_ring_at_tab(tab: BrowserTab, box: BoundingBox) -> Bool {
   surround = BoundingBox {
     x: box.x - 8.0,
     y: box.y - 8.0,
@@ -207,14 +205,38 @@ fn expect_focus_painted(tab: BrowserTab) {
     }
   }
 
-  expect (control, changed >= in_pixels(2.0 * (box.width + box.height) * pixel_ratio))
-    == (control, true)
+  thin_ring = in_pixels(2.0 * (box.width + box.height)) * in_pixels(1.0)
+  changed >= thin_ring
 }
 
-test "the focus can be seen on the masthead's red" {
+test "the focus can be seen wherever Tab takes it, on every screen" {
   browser_only()
-  tab = open_tab("/?bill=2")
-  tab.resize(1280, 800, pixel_ratio)
+  set_time_limit(120s)
+  tab = open_with_theory(1, [:flamingo, :teapot, :archer])
+  tab.resize(1000, 1100, pixel_ratio)
+  tab.set_reduced_motion(true)
+  match each("poster", "assessment", "right", "wrong", "Book of poses", "Programme") {
+    "poster" => tab.visit("/")
+    "assessment" => {}
+    "right" => perform(tab)
+    "wrong" => {
+      tab.visit("/?bill=2")
+      perform(tab)
+    }
+    leaflet => tab.click(leaflet)
+  }
+
+  var visited = List<BoundingBox>(), unseen = List<Text>()
   tab.press("tab")
-  expect_focus_painted(tab)
+  loop {
+    // After the last control, the focus leaves the page for one press.
+    if tab.count(css(":focus")) == 0 { tab.press("tab") }
+    (control, box) = (tab.name_of(css(":focus")), tab.bounding_box(css(":focus")))
+    if visited.has(box) { break }
+
+    visited.push(box)
+    if not loses_ring_at_tab(tab, box) { unseen.push(control) }
+  }
+
+  expect unseen == []
 }
