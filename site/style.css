@@ -15,6 +15,7 @@
   --navy: #22345c;
   --pencil: #1558d6;
   --skin: #f1c29c;
+  --ring: var(--ink);
   --shadow: 3px 3px 0 #3d070c;
   --radius: 3px;
   --font-sans: "Iowan Old Style", "Palatino Linotype", Palatino, Georgia, "Liberation Serif", serif;
@@ -37,6 +38,9 @@ body {
   margin: auto;
   padding: 0.6rem min(1rem, 2vw) 1rem;
 }
+
+/* The focus is ringed in ink, except on the red. */
+.poster, .masthead { --ring: var(--paper); }
 
 /* A piece of the assessor's paperwork. */
 .sheet {
@@ -84,6 +88,7 @@ button:where(:not([role="tab"], .plain, .link, .sortable-handle)), .button {
   padding: 0 0.45rem;
   border: 1px solid var(--faded-ink);
   border-radius: 2px;
+  outline-offset: 1px;
   box-shadow: none;
   color: var(--ink);
   font-size: 0.92rem;

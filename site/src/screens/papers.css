@@ -17,12 +17,13 @@ textarea {
   padding: 0 0.3rem;
   border: 0;
   background: repeating-linear-gradient(transparent 0 calc(1.5rem - 1px), #c9b488 0 1.5rem) local;
-  box-shadow: none;
   color: var(--navy);
   font-style: italic;
   line-height: 1.5rem;
   field-sizing: fixed;
   resize: none;
+
+  &:not(:focus-visible) { box-shadow: none; }
 }
 
 @media (max-width: 62rem) {
