@@ -183,6 +183,11 @@ test "each difference in a verdict can be seen, on the men and side by side" {
 // WCAG asks this of the sign that a control has the focus.
 const least_contrast = 3.0
 
+fn tab_and_photograph(tab: BrowserTab) {
+  tab.press("tab")
+  photograph(tab, "focus")
+}
+
 // Presses Tab, and says whether enough paint changes around the control that it leaves to ring it.
 fn loses_ring_at_tab(tab: BrowserTab, box: BoundingBox) -> Bool {
   surround = BoundingBox {
@@ -192,10 +197,8 @@ fn loses_ring_at_tab(tab: BrowserTab, box: BoundingBox) -> Bool {
     height: box.height + 16.0,
   }
 
-  photograph(tab, "focus")
   focused = picture_in(surround)
-  tab.press("tab")
-  photograph(tab, "focus")
+  tab_and_photograph(tab)
   left = picture_in(surround)
 
   var changed = 0
@@ -227,10 +230,10 @@ test "the focus can be seen wherever Tab takes it, on every screen" {
   }
 
   var visited = List<BoundingBox>(), unseen = List<Text>()
-  tab.press("tab")
+  tab_and_photograph(tab)
   loop {
     // After the last control, the focus leaves the page for one press.
-    if tab.count(css(":focus")) == 0 { tab.press("tab") }
+    if tab.count(css(":focus")) == 0 { tab_and_photograph(tab) }
     (control, box) = (tab.name_of(css(":focus")), tab.bounding_box(css(":focus")))
     if visited.has(box) { break }
 
