@@ -1,5 +1,5 @@
 import json
-import test_tabs { BrowserTab, open_tab }
+import test_tabs { BrowserTab, TabStorageArea, css, open_tab }
 import ./rules/ledger { Docket }
 import ./screens/helpers
 
@@ -48,4 +48,26 @@ test "a tab that missed some wrong theories and hints adds its own to them" {
   (button, wrong_theories, hints) = each(("Have him perform it", 3, 5), ("Ask the clerk", 2, 6))
   tab.click(button)
   expect saved_dockets(tab) == [Docket { bill: 1, wrong_theories, hints }]
+}
+
+// A browser that's killed may not have written these areas to disk.
+fn crash(tab: BrowserTab) {
+  areas: List<TabStorageArea> = [:local, :session, :device, :tab]
+  for area in areas {
+    for name in tab.stored_keys(area) { tab.store(area, name, none, is_heard: false) }
+  }
+
+  tab.reload()
+}
+
+test "notes, a theory and a seal outlast a browser that's killed" {
+  tab = open_tab("/?bill=1")
+  tab.type("Your notes", "Archer last")
+  tab.click("Ask the clerk")
+  helpers.arrange(tab, ["Flamingo", "Teapot"])
+  tab.click("Have him perform it")
+  crash(tab)
+  expect tab.value("Your notes") == "Archer last"
+  expect helpers.card_titles(tab) == ["Flamingo", "Teapot", "Archer"]
+  expect tab.is_visible(css(".seal-silver"))
 }
