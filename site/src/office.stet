@@ -3,9 +3,15 @@ import storage
 import ./rules/ledger { Entry, Ledger }
 import ./rules/poses { Pose }
 
-live saved = storage.slot("self-ironing-ledger", Ledger {})
+const ledger_key = "self-ironing-ledger"
 
-pub live ledger = @saved.value
+// Earlier releases kept the ledger here, and a tab that's still open on one may yet add a seal.
+live earlier = storage.slot(ledger_key, Ledger {})
+
+// This area outlasts a browser that's killed.
+live saved = storage.slot(ledger_key, @earlier.value, area: :unsent)
+
+pub live ledger = @saved.value.with_seals_of(@earlier.value)
 
 pub fn arrange(bill: Int, theory: [Pose]) { enter(bill, :theory(theory)) }
 
@@ -16,4 +22,10 @@ pub fn note_performance(bill: Int, is_right: Bool) { enter(bill, :performance(is
 pub fn note_hint(bill: Int) { enter(bill, :hint) }
 
 // The entry goes in the newest ledger that's saved, since this tab's may be out of date.
-fn enter(bill: Int, entry: Entry) { @saved.change(it => it.enter(bill, entry)) }
+fn enter(bill: Int, entry: Entry) {
+  earlier_ledger = @earlier.value
+  @saved.change(it => {
+    it = it.with_seals_of(earlier_ledger)
+    it.enter(bill, entry)
+  })
+}

@@ -1,5 +1,5 @@
 import json
-import test_tabs { BrowserTab, TabStorageArea, css, open_tab }
+import test_tabs { BrowserTab, TabStorageArea, css, open_blank_tab, open_tab }
 import ./rules/ledger { Docket }
 import ./screens/helpers
 
@@ -10,12 +10,12 @@ const key = "self-ironing-ledger"
 // A tab that's frozen, or in the back/forward cache, doesn't hear what another tab saves.
 fn open_tab_that_missed(docket: Docket) -> BrowserTab {
   tab = open_tab("/?bill={docket.bill}")
-  tab.store(:local, key, json.encode(Ledger { dockets: [docket] }), is_heard: false)
+  tab.store(:unsent, key, json.encode(Ledger { dockets: [docket] }), is_heard: false)
   tab
 }
 
 fn saved_dockets(tab: BrowserTab) -> List<Docket> {
-  json.decode<Ledger>(tab.stored(:local, key) else panic("nothing is saved")).dockets
+  json.decode<Ledger>(tab.stored(:unsent, key) else panic("nothing is saved")).dockets
 }
 
 test "a tab that missed a settlement doesn't take away its seal, its theory or its notes" {
@@ -70,4 +70,39 @@ test "notes, a theory and a seal outlast a browser that's killed" {
   expect tab.value("Your notes") == "Archer last"
   expect helpers.card_titles(tab) == ["Flamingo", "Teapot", "Archer"]
   expect tab.is_visible(css(".seal-silver"))
+}
+
+test "what an earlier release saved is still there, before and after the next entry" {
+  is_open_already = each(false, true)
+  tab = if is_open_already { open_tab("/?bill=1") } else { open_blank_tab() }
+  tab.store(
+    :local,
+    key,
+    `{"dockets":[{"bill":1,"theory":["teapot","archer","flamingo"],`
+      + `"jottings":"Cuff?","wrong_theories":2,"hints":1},{"bill":2,"is_settled":true}]}`,
+  )
+
+  if not is_open_already { tab.visit("/?bill=1") }
+  expect tab.value("Your notes") == "Cuff?"
+  tab.click("Ask the clerk")
+  expect saved_dockets(tab).sorted_by(docket => docket.bill) == [
+    Docket {
+      bill: 1,
+      theory: [:teapot, :archer, :flamingo],
+      jottings: "Cuff?",
+      wrong_theories: 2,
+      hints: 2,
+    },
+    Docket { bill: 2, is_settled: true },
+  ]
+}
+
+test "a seal that's earned in a tab of an earlier release is kept, and so are this tab's notes" {
+  tab = open_tab("/?bill=1")
+  tab.type("Your notes", "Cuff?")
+  settled = Docket { bill: 1, theory: [:flamingo, :teapot, :archer], is_settled: true }
+  tab.store(:local, key, json.encode(Ledger { dockets: [settled] }))
+  expect tab.is_visible(css(".seal-gold"))
+  tab.click("Ask the clerk")
+  expect saved_dockets(tab) == [Docket { ..settled, jottings: "Cuff?" }]
 }

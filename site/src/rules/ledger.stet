@@ -51,6 +51,37 @@ pub fn Ledger.enter(edit self, bill: Int, entry: Entry) {
   @file(docket)
 }
 
+// Adds the seals that were only earned in the other ledger, each with its theory.
+pub fn Ledger.with_seals_of(self, other: Ledger) -> Ledger {
+  claim every bill: Int { keeps_seals(result.docket(bill), @docket(bill), other.docket(bill)) }
+
+  var joined = copy self
+  for at, listed in other.dockets {
+    invariant every bill: Int {
+      if other.dockets[..at].any(docket => docket.bill == bill) {
+        keeps_seals(joined.docket(bill), @docket(bill), other.docket(bill))
+      } else {
+        joined.docket(bill) == @docket(bill)
+      }
+    }
+
+    (ours, theirs) = (@docket(listed.bill), other.docket(listed.bill))
+    if theirs.is_settled and not ours.is_settled {
+      joined.file(Docket { ..theirs, jottings: ours.jottings })
+    }
+  }
+
+  joined
+}
+
+spec fn keeps_seals(joined: Docket, ours: Docket, theirs: Docket) -> Bool {
+  if ours.seal() is none and theirs.seal() is not none {
+    joined.seal() == theirs.seal() and joined.jottings == ours.jottings
+  } else {
+    joined == ours
+  }
+}
+
 fn Ledger.file(edit self, docket: Docket) {
   claim @docket(docket.bill) == docket
   claim every other in old @dockets { other.bill == docket.bill or @dockets.has(other) }

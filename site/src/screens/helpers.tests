@@ -36,6 +36,6 @@ pub fn open_with_theory(bill: Int, theory: [Pose]) -> BrowserTab {
 
 pub fn open_with_docket(docket: Docket) -> BrowserTab {
   tab = open_tab("/?bill={docket.bill}")
-  tab.store(:local, "self-ironing-ledger", json.encode(Ledger { dockets: [docket] }))
+  tab.store(:unsent, "self-ironing-ledger", json.encode(Ledger { dockets: [docket] }))
   tab
 }

@@ -39,13 +39,13 @@ test "each bill keeps its own theory, even after a reload" {
 test "a saved theory with the wrong poses is ignored" {
   tab = open_tab("/?bill=1")
   tab.store(
-    :local,
+    :unsent,
     "self-ironing-ledger",
     `{"dockets":[{"bill":1,"theory":["teapot","archer","flamingo"]}]}`,
   )
   expect card_titles(tab) == ["Teapot", "Archer", "Flamingo"]
   tab.store(
-    :local,
+    :unsent,
     "self-ironing-ledger",
     `{"dockets":[{"bill":1,"theory":["teapot","archer","bat"]}]}`,
   )
