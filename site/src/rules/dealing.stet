@@ -26,7 +26,11 @@ pub fn deal(seed: Int, size: Size, has_waistcoat: Bool) -> Case {
 // One of the true things that this witness could say.
 fn question(witness: Witness, truth: [Pose], edit rng: Rng) -> Statement? {
   all = truth.flat_map(first => truth.map(second => Statement(witness, first, second)))
-  rng.choice(all.filter(statement => statement.link().holds_in(truth)))
+  true_ones = all.filter(statement => statement.link().holds_in(truth))
+  if true_ones.is_empty() { return none }
+
+  // Stet promises that `below` is the same in every release, and not that `choice` is.
+  true_ones[rng.below(true_ones.size)]
 }
 
 // Puts him in the waistcoat, and sends home each witness that the case can do without.
