@@ -18,6 +18,13 @@ pub data Ledger { dockets: List<Docket> = [] }
 Ledger is Json
 
 pub fn Ledger.docket(self, bill: Int) -> Docket {
+  claim result.bill == bill
+  claim if @dockets.any(docket => docket.bill == bill) {
+    @dockets.has(result)
+  } else {
+    not result.is_settled and result.wrong_theories == 0 and result.hints == 0
+  }
+
   @dockets.first_where(docket => docket.bill == bill) else Docket { bill }
 }
 
@@ -53,7 +60,9 @@ pub fn Ledger.enter(edit self, bill: Int, entry: Entry) {
 
 // Adds the seals that were only earned in the other ledger, each with its theory.
 pub fn Ledger.with_seals_of(self, other: Ledger) -> Ledger {
-  claim every bill: Int { keeps_seals(result.docket(bill), @docket(bill), other.docket(bill)) }
+  claim every bill: Int {
+    keeps_seals(result.docket(bill), @docket(bill), other.docket(bill))
+  }
 
   var joined = copy self
   for at, listed in other.dockets {
@@ -131,6 +140,9 @@ pub fn Docket.seal(self) -> Seal? {
 }
 
 pub fn Ledger.first_unsettled(self, from: Int = 1) -> Int {
+  claim result >= from and not @docket(result).is_settled
+  claim every passed in from..result { @docket(passed).is_settled }
+
   var bill = from
   while @docket(bill).is_settled { bill += 1 }
 

@@ -13,7 +13,7 @@ import ./theory { Cards }
 type Advice = unasked | approval | objection(Clue)
 
 pub view Assessment(number: BillNumber, bill: Bill) {
-  var gaze = Gaze {}
+  var gaze = Gaze()
   var advice = Advice.unasked
 
   // This is a copy, so that another tab can't change a theory while he's performing it.

@@ -12,14 +12,21 @@ import ./parts { PoseName, Stage }
 import ./patter { remark_on }
 
 // Where the assessor is looking.
-pub data Gaze { panel: Panel = :right_cuff, is_behind: Bool = false }
+pub type Gaze { pub readonly panel: Panel, pub readonly is_behind: Bool }
+  claim @panel.shows_from(@is_behind)
+
+pub fn Gaze.new() -> Gaze { Gaze { panel: :right_cuff, is_behind: false } }
 
 pub fn Gaze.look_at(edit self, panel: Panel) {
+  claim @panel == panel
+
   @panel = panel
   if not panel.shows_from(@is_behind) { @is_behind = not @is_behind }
 }
 
 pub fn Gaze.turn(edit self) {
+  claim @is_behind != old @is_behind
+
   @is_behind = not @is_behind
   @panel = match @panel {
     :front => :back

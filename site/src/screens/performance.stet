@@ -14,7 +14,7 @@ import ./verdict { Discrepancies, Settlement }
 
 pub view Performance(case: Case, theory: [Pose], docket: Docket, on.leave) {
   var time = 0.0
-  var gaze = Gaze {}
+  var gaze = Gaze()
   var holds_still = prefers_stillness()
 
   live scene = scene_at(theory, @time, holds_still: @holds_still)

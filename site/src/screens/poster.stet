@@ -1,10 +1,11 @@
 // The first screen.
+import ../art/inks { Shade }
 import ../art/man { Costume, Man }
 import ../art/ring { Ring }
 import ../art/routine { running_time, scene_at }
 import ../art/woodtype { WoodType }
 import ../office
-import ../rules/poses { Pose }
+import ../rules/poses { Panel, Pose }
 import ../rules/shirt { Shirt }
 import ./parts { Stage, next_tick, prefers_stillness }
 import ./programme { Programme }
@@ -13,6 +14,13 @@ import ./programme { Programme }
 const whole_act: List<Pose> = [
   :limbo, :owl, :magistrate, :archer, :teapot, :flamingo, :pretzel, :scorpion, :bat, :concertina,
 ]
+
+// The act isn't a case, so nothing else keeps its scorches to the shades that have a color.
+claim every done in 0..=whole_act.size {
+  every panel: Panel {
+    if Shirt(whole_act[..done]).cloth(panel).scorch is some(shade) { 0 <= shade < Shade.all.size }
+  }
+}
 
 pub view Poster() {
   live next = office.ledger.first_unsettled()
