@@ -68,7 +68,7 @@ pub const season: List<Booking> = [
   Booking {
     town: "Button Magna",
     boast: "In evening dress!",
-    memo: "He has since put on a waistcoat, and will open it only after a performance. It hides "
+    memo: "He has since put on a waistcoat, and takes it off only for a performance. It hides "
       + "his front, paunch and back. What still shows is enough.",
     truth: [:concertina, :teapot, :pretzel, :scorpion, :magistrate, :flamingo],
     has_waistcoat: true,
@@ -76,7 +76,7 @@ pub const season: List<Booking> = [
   Booking {
     town: "Little Hearsay",
     boast: "Smelled by independent witnesses!",
-    memo: "This time the waistcoat hides something that you need. Fortunately his colleagues have "
+    memo: "This time the waistcoat hides something that you need. Fortunately a colleague has "
       + "come forward, and circus people never lie.",
     truth: [:scorpion, :pretzel, :flamingo, :owl, :magistrate, :bat],
     has_waistcoat: true,

@@ -86,3 +86,36 @@ test "the tour finds a case for every town" {
   set_time_limit(120s)
   for number in 13..=150 { expect 6 <= bill(number).case.poses.size <= 8 }
 }
+
+fn case_with_memo(words: Str) -> Case {
+  index = season.find_where(booking => booking.memo.contains(words)) else panic("no memo says so")
+  bill(index + 1).case
+}
+
+fn orders_left_by(case: Case, panels: [Panel]) -> Int {
+  fitting_orders(case.poses.map(card_of), panels.map(panel => sighting_of(case, panel)), []).size
+}
+
+test "the memos are right about the evidence" {
+  cuff =
+    case_with_memo("right cuff will tell you everything: it was ironed, and then creased twice")
+  expect orders_left_by(cuff, [:right_cuff]) == 1
+  expect cuff.poses.has(:flamingo) and sighting_of(cuff, :right_cuff).creases.size == 2
+
+  missing = case_with_memo("Notice what is missing.")
+  expect missing.poses.has(:pretzel) and sighting_of(missing, :left_cuff).creases == []
+
+  // The Limbo is the third pose.
+  expect sighting_of(case_with_memo("earlier than it looks"), :front).shade == 5
+
+  uncovered = Panel.all.filter(panel => panel is not :front | :paunch | :back)
+  expect orders_left_by(case_with_memo("What still shows is enough."), uncovered) == 1
+  expect orders_left_by(case_with_memo("hides something that you need"), uncovered) > 1
+}
+
+test "the memos count the poses and the witnesses rightly" {
+  expect case_with_memo("Six poses.").poses.size == 6
+  expect case_with_memo("Eight poses,").poses.size == 8
+  crowded = case_with_memo("Seven poses and three witnesses.")
+  expect crowded.poses.size == 7 and crowded.statements.size == 3
+}
