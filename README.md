@@ -2,7 +2,7 @@
 
 A deduction puzzle, as a web page of HTML and SVG. A circus performer has ironed his shirt without taking it off. You are the insurance assessor, and must work out the order in which he did it.
 
-Click the parts of his shirt to put them under the glass, and turn him around to see the rest. Drag his poses into order (or use a card's handle, by tapping or with Space and the arrows), and have him perform your theory beside the evidence. The clerk will point out a flaw if you ask, at the cost of the gold seal. Twelve bills bring in scorches, a trapeze, a waistcoat and five witnesses, and then a tour makes up new cases without end. Your theories, notes and seals are kept in the browser, and `?bill=9` opens bill 9.
+Click the parts of his shirt to put them under the glass, and turn him around to see the rest. Drag his poses into order (or use a card's handle, by tapping or with Space and the arrows), and have him perform your theory beside the evidence. The clerk will point out a flaw if you ask, at the cost of the gold seal. Twelve bills bring in scorches, a trapeze, a waistcoat and five witnesses, and then a tour makes up cases without end. Your theories, notes and seals are kept in the browser, and `?bill=9` opens bill 9.
 
 It's written in Stet, whose pages are experimental. It has only been tried in Chromium.
 
@@ -11,6 +11,17 @@ It's written in Stet, whose pages are experimental. It has only been tried in Ch
     stet test --scripts  # also checks the painted pixels, so run it after changing a style
     stet prove
     stet release         # writes the site to site/dist
+
+## Questions for the owner
+
+- **May the tour repeat a shirt?** Bill 50 has the answer of bill 12, and nine more of the first 3,000 repeat an earlier one. Dealing them afresh would change what their numbers name.
+- **Should the same help be paid for twice?** The clerk's remark is forgotten on leaving or reloading a bill, and hearing it again counts again. So does performing a wrong theory again to see its verdict. The ledger could remember both instead.
+- **Should "Have him perform it" put down a card that's still lifted?** If it's clicked after the arrows but before the second Space, the move is dropped, and he performs the order of the cards' numbers.
+- **Should bill 3 need his back?** Its memo says to turn him around, but his front and paunch solve it.
+- **Should the tour's seals be listed?** The programme shows only the season's. The others are on their own bills.
+- **Should two tabs' work be merged?** The later notes or theory of a bill replace the earlier, and of two saves within a few milliseconds, one may be lost. A record for each bill would narrow that to saves of one bill.
+- **Should a player be told of a ledger that can't be read,** as after editing it by hand? The page starts afresh without a word, and keeps the text under another key.
+- **Should the tour's search have a limit?** It isn't proved to end, though it does for the first 100,000 bills. A limit would need a stock case to fall back on.
 
 ## The rules
 
@@ -21,11 +32,14 @@ It's written in Stet, whose pages are experimental. It has only been tried in Ch
 - Witnesses tell the truth. They supply what the waistcoat hides.
 - Every mark can be seen. Each pose has its own chalk, and each of the ten shades is paler than the one before.
 - A bill's number always names the same case, since theories, notes, seals and links go by it.
-- A seal is never lost or changed, even by a tab that's out of date. (Browsers don't lock their storage, so of two saves within a few milliseconds, one may be lost.)
+- A seal isn't lost or changed by a tab that's out of date, or by a browser that's killed.
+- The ledger starts from the one that earlier releases kept in plain local storage, and afterwards takes only new seals from there. It never writes there, so those releases don't see later work.
+- A verdict opens with both shirts in view, and with the focus on its stamp.
+- The keyboard's focus can always be seen.
 
 ## What's checked at run time
 
-A case can only be made by `Case.of`. On every call, that checks that there are at most eight poses, that the statements are true, and that elimination on a grid of poses and places, with no guessing, reaches the answer.
+A case can only be made by `Case.of`. On every call, that checks that there are at most eight poses, that the statements are true, and that elimination on a grid of poses and places, with no guessing, reaches the answer. That each of its steps is one a person could take isn't proved, and rests on reading rules/reasoning.stet.
 
 ## What's proved
 
@@ -45,17 +59,22 @@ And besides:
 - Each witness's statement allows just the spacing that it should, such as exactly one pose between for the clown. No two poses share a name, a deed or a smell.
 - The elimination always ends, and doesn't panic.
 - If the tour deals a case, its cards don't start in the answer, and it has witnesses just when it has the waistcoat.
-- An entry in the ledger changes only its own part of its own bill. A bill is settled only by a performance that's entered as right, and its seal then never changes. Until then every wrong theory and hint is counted: none earns gold, one or two silver, and more bronze.
+- An entry in the ledger changes only its own part of its own bill. It settles the bill only if it's a performance that's entered as right, and the seal then never changes. Until then every wrong theory and hint is counted: none earns gold, one or two silver, and more bronze. A bill with no docket starts with none of either.
+- Taking in an earlier release's seals adds each one that's missing, and changes no other seal and no notes.
+- The ledger's first unsettled bill is unsettled, and those that it passes over are settled.
+- The panel that's being looked at is on the side of him that shows.
+- Every scorch of the poster's act has a color.
 
 ## What's only tested
 
 - **That each bill passes the check.** The tour searches until it finds a case, and that search isn't proved to end. The first 1,000 bills, and others at random, are solved by trying every order, with a check that the deduction needs each of their witnesses. The solver, rules/sleuth.tests, shares no code with the rules.
 - **That the page shows enough.** Bills 1 to 18, and two with huge numbers, are solved from just the cards' words, the colors of the marks and the witnesses' own words. The 18 are then played to a gold seal.
 - **That a number keeps its case.** rules/golden/bills.txt records the first 150, and six far along the tour.
-- **That the right marks are drawn,** on the man, under the glass, in the book of poses and in the verdict, on two or three bills each. The poster's act has ten poses and isn't a case, so its shades are only tested too.
-- **That they can be seen.** Every shade is measured against the next, and every chalk against the others, for ordinary color vision. Any two creases on a panel cross. On bills 4, 5 and 12, one of them at a phone's width, Chromium's pixels are read back: each crease and scorch is painted in its color, and under the glass and in the verdict each newer crease cuts the older ones. So that a wrong shirt is *visibly* different rests on these tests as well as on the proof.
-- **The wording** of every witness and deed, the clerk and the laws of the cloth. Nothing checks that the memos are true.
-- The controls, the performance, what the page enters in the ledger, saving, two tabs at once, a tab that's out of date, reduced motion, and fitting a phone.
+- **That the right marks are drawn,** on the man, under the glass, in the book of poses and in the verdict, on two or three bills each.
+- **That they can be seen.** Every shade is measured against the next, and every chalk against the others, for ordinary color vision. No clue rests on color alone, since the glass names each crease and shade. Any two creases on a panel cross. On bills 4, 5 and 12, one of them at a phone's width, Chromium's pixels are read back: each crease and scorch is painted in its color, and under the glass and in the verdict each newer crease cuts the older ones. So that a wrong shirt is *visibly* different rests on these tests as well as on the proof.
+- **The wording** of every witness and deed, the clerk and the laws of the cloth, and what the memos say of their evidence.
+- **That the focus can be seen,** by Chromium's pixels at each Tab stop of each screen, and that a verdict opens on both shirts, in five sizes of window.
+- The controls, the performance, what the page enters in the ledger, saving, two tabs at once, a tab that's out of date, a crash (as the loss of local storage), an earlier release's ledger, reduced motion, and fitting a phone.
 
 ## The code
 
