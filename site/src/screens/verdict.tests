@@ -92,6 +92,7 @@ test "in any window, a verdict opens on both shirts, and stays until it's tabbed
   tab.click("Have him perform it")
   if each("skip", "watch") == "skip" { tab.click("Skip to the end") } else { wait(7s) }
 
+  expect tab.is_focused(css(".stamp"))
   tab.press("enter")
   expect tab.is_visible(if is_right { "Claim settled" } else { "Not the same shirt" })
   for man in [".evidence", "#performer"] { expect is_in_window(tab, "{man} .man", height) }
