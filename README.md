@@ -12,17 +12,6 @@ It's written in Stet, whose pages are experimental. It has only been tried in Ch
     stet prove
     stet release         # writes the site to site/dist
 
-## Questions for the owner
-
-- **May the tour repeat a shirt?** Bill 50 has the answer of bill 12, and nine more of the first 3,000 repeat an earlier one. Dealing them afresh would change what their numbers name.
-- **Should the same help be paid for twice?** The clerk's remark is forgotten on leaving or reloading a bill, and hearing it again counts again. So does performing a wrong theory again to see its verdict. The ledger could remember both instead.
-- **Should "Have him perform it" put down a card that's still lifted?** If it's clicked after the arrows but before the second Space, the move is dropped, and he performs the order of the cards' numbers.
-- **Should bill 3 need his back?** Its memo says to turn him around, but his front and paunch solve it.
-- **Should the tour's seals be listed?** The programme shows only the season's. The others are on their own bills.
-- **Should two tabs' work be merged?** The later notes or theory of a bill replace the earlier, and of two saves within a few milliseconds, one may be lost. A record for each bill would narrow that to saves of one bill.
-- **Should a player be told of a ledger that can't be read,** as after editing it by hand? The page starts afresh without a word, and keeps the text under another key.
-- **Should the tour's search have a limit?** It isn't proved to end, though it does for the first 100,000 bills. A limit would need a stock case to fall back on.
-
 ## The rules
 
 - He starts in a fresh shirt, and does each pose on the bill once. A bill has at most eight poses.
@@ -36,6 +25,16 @@ It's written in Stet, whose pages are experimental. It has only been tried in Ch
 - The ledger starts from the one that earlier releases kept in plain local storage, and afterwards takes only new seals from there. It never writes there, so those releases don't see later work.
 - A verdict opens with both shirts in view, and with the focus on its stamp.
 - The keyboard's focus can always be seen.
+- The glass names the poses that iron and crease a panel whenever they're done. Those words are the same whatever is on the cloth, so they give away no order.
+- In a window of 1366x650 or larger, the man, the glass, both buttons and all the cards' words show together, on every bill. The memo, statements and notes scroll within their sheet, which says when there's more.
+
+## Limits
+
+- The tour may repeat a shirt, as bill 50 does bill 12's. No bill is dealt afresh.
+- The programme lists only the season's seals. One from the tour is shown on its own bill.
+- Between two tabs, the later notes or theory win, and one of two saves within a few milliseconds may be lost.
+- A ledger that can't be read is set aside under another key, and the page starts afresh without a word.
+- The tour's search for a case has no limit. It ends for each of the first 100,000 bills.
 
 ## What's checked at run time
 
