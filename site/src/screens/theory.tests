@@ -1,5 +1,5 @@
-import test_tabs { css, open_tab }
-import ./helpers { arrange, card_titles }
+import test_tabs { BrowserTab, css, open_tab }
+import ./helpers { arrange, card_titles, open_with_theory, perform }
 
 with test_tabs
 
@@ -57,4 +57,36 @@ test "a card can be moved by its handle and then its new place, without dragging
   tab.click("Move The Teapot")
   tab.click(css(".cards h3", text: "Archer"))
   expect card_titles(tab) == ["Teapot", "Archer", "Flamingo"]
+}
+
+fn open_with_teapot_lifted() -> BrowserTab {
+  tab = open_with_theory(1, [:flamingo, :archer, :teapot])
+  tab.press_in("Move The Teapot", "space")
+  tab.press("left")
+  tab
+}
+
+test "he performs a lifted card where it's shown, and that theory is saved" {
+  tab = open_with_teapot_lifted()
+  perform(tab)
+  expect tab.is_visible("Claim settled") and tab.is_visible(css(".seal-gold"))
+  tab.reload()
+  expect card_titles(tab) == ["Flamingo", "Teapot", "Archer"]
+}
+
+test "the clerk judges a lifted card where it's shown, and it stays there" {
+  tab = open_with_teapot_lifted()
+  tab.click("Ask the clerk")
+  expect tab.texts(css(".clerk q")) == ["I can find nothing against it."]
+  expect card_titles(tab) == ["Flamingo", "Teapot", "Archer"]
+  expect not tab.screen().contains("Canceled")
+}
+
+test "the clerk judges the old order if the move was abandoned first" {
+  tab = open_with_teapot_lifted()
+  tab.press("escape")
+  expect tab.screen().contains("Canceled")
+  tab.click("Ask the clerk")
+  expect card_titles(tab) == ["Flamingo", "Archer", "Teapot"]
+  expect tab.has_text(css(".clerk"), "So the Teapot came before the Archer.")
 }
