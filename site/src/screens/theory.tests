@@ -1,4 +1,4 @@
-import test_tabs { BrowserTab, css, open_tab }
+import test_tabs { BrowserTab, css, open_blank_tab, open_tab, wait }
 import ./helpers { arrange, card_titles, open_with_theory, perform }
 
 with test_tabs
@@ -89,4 +89,90 @@ test "the clerk judges the old order if the move was abandoned first" {
   tab.click("Ask the clerk")
   expect card_titles(tab) == ["Flamingo", "Archer", "Teapot"]
   expect tab.has_text(css(".clerk"), "So the Teapot came before the Archer.")
+}
+
+// The titles from left to right on the screen. While a card is lifted, the document's order
+// differs.
+fn titles_as_they_lie(tab: BrowserTab) -> List<Text> {
+  card_titles(tab).sorted_by(title => tab.bounding_box(css(".cards h3", text: title)).x)
+}
+
+type Grip = space | handle | mouse
+type Press = click | tap | enter | script
+
+// Moves a card to another's place, and doesn't let go of it.
+fn carry(tab: BrowserTab, grip: Grip, from: Int, to: Int) {
+  title = card_titles(tab)[from]
+  match grip {
+    :space => tab.press_in("Move The {title}", "space")
+    :handle => tab.tap("Move The {title}")
+    :mouse => {
+      places = tab.bounding_boxes(css(".cards li"))
+      row = tab.bounding_box(css(".cards"))
+      tab.point_at(css(".cards"), places[from].x - row.x + 40.0, 60.0)
+      tab.pointer_down()
+      tab.point_at(css(".cards"), places[from].x - row.x + 60.0, 60.0)
+      tab.point_at(css(".cards"), places[to].x - row.x + 40.0, 60.0)
+    }
+  }
+
+  if grip != :mouse {
+    for _ in 0..(to - from).abs() {
+      tab.press(if to < from { "left" } else { "right" })
+    }
+  }
+
+  wait(300ms)
+}
+
+test "however a card is held and a button is pressed, the order that shows is judged and saved" {
+  set_time_limit(120s)
+  (grip, press) = each(
+    (Grip.space, Press.click),
+    (Grip.space, Press.tap),
+    (Grip.space, Press.script),
+    (Grip.handle, Press.click),
+    (Grip.handle, Press.tap),
+    (Grip.handle, Press.enter),
+    (Grip.mouse, Press.enter),
+  )
+
+  button = each("Have him perform it", "Ask the clerk")
+  tab = open_blank_tab()
+  tab.add_touch_screen()
+  tab.set_reduced_motion(true)
+  tab.visit("/?bill=1")
+  for (from, to) in [(2, 1), (2, 0), (1, 2)] {
+    before = card_titles(tab)
+    carry(tab, grip, from, to)
+    shown = titles_as_they_lie(tab)
+    expect shown[to] == before[from]
+    is_right = shown == ["Flamingo", "Teapot", "Archer"]
+
+    match press {
+      :click => tab.click(button)
+      :tap => tab.tap(button)
+      :enter => tab.press_in(button, "enter")
+      :script => tab.fire_event(button, "click")
+    }
+
+    if grip == :mouse { tab.pointer_up() }
+    expect titles_as_they_lie(tab) == shown
+    expect tab.count(css(".cards [aria-pressed=true]")) == 0
+    if button == "Ask the clerk" {
+      expect tab.has_text(css(".clerk"), "I can find nothing against it.") == is_right
+    } else {
+      tab.click("Skip to the end")
+      expect tab.is_visible("Claim settled") == is_right
+    }
+
+    tab.reload()
+    expect card_titles(tab) == shown
+  }
+}
+
+test "while a card is lifted, each card's number is its place on the table" {
+  tab = open_with_teapot_lifted()
+  expect card_titles(tab) == ["Flamingo", "Archer", "Teapot"]
+  expect tab.texts(css(".cards .place")) == ["1", "3", "2"]
 }
