@@ -69,8 +69,10 @@ pub view Assessment(number: BillNumber, bill: Bill) {
           <h2>"Your theory"</h2>
           if @docket.seal() is some(seal) { <Rosette seal={seal}/> }
           <Prompt clerk_says={@clerk_says}/>
-          <button on.click={ask_clerk()}><Icon name={icons.lightbulb}/>"Ask the clerk"</button>
-          <button id="perform" class="primary" on.click={perform()}>
+          <button data-puts-down on.click={ask_clerk()}>
+            <Icon name={icons.lightbulb}/>"Ask the clerk"
+          </button>
+          <button id="perform" class="primary" data-puts-down on.click={perform()}>
             <Icon name={icons.play}/>"Have him perform it"
           </button>
         </header>

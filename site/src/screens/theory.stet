@@ -1,32 +1,65 @@
 // The bill's poses as cards, to be put in order.
-import extra/sortable { Move, Sortable }
+import browser
+import extra/sortable { Move }
 import ../art/contortions { contortion }
 import ../art/inks { chalk }
 import ../art/man { Costume, Man }
 import ../rules/poses { Panel, Pose, trapeze }
 import ../rules/shirt { Shirt, draught }
 
-// Each card highlights the `inspected` panel, if it names it.
+// Each card highlights the `inspected` panel, if it names it. A click on a button that's marked
+// `data-puts-down` puts a lifted card down where it's shown, before that button's handler runs.
 pub view Cards(theory: [Pose], inspected: Panel, on.arrange: List<Pose>) {
-  fn move_card(move: Move<Pose>) {
-    var moved: List<Pose> = theory
-    move.apply(edit moved, pose => pose)
-    on.arrange(moved)
+  // extra/sortable has no call that lets go of a card, so a new key replaces the row.
+  var times_put_down = 0
+
+  <Row
+    key={@times_put_down}
+    theory={theory}
+    inspected={inspected}
+    on.arrange={on.arrange(value)}
+    on.put_down={
+      on.arrange(value)
+      @times_put_down += 1
+    }
+  />
+}
+
+view Row(theory: List<Pose>, inspected: Panel, on.arrange: List<Pose>, on.put_down: List<Pose>) {
+  live board = sortable.board(
+    [theory],
+    pose => pose,
+    pose => "The {pose.title}",
+    flow: :across,
+    on.move: on.arrange(moved(theory, value)),
+  )
+
+  live shown: List<Pose> = if @board.planned is some(move) { moved(theory, move) } else { theory }
+
+  // extra/sortable abandons a move at a click elsewhere, before the button hears it. This listens
+  // on the window, to hear it sooner.
+  fn hear_click(target: Element?) {
+    if @board.planned is not none and target?.closest("[data-puts-down]") is not none {
+      on.put_down(@shown)
+    }
   }
 
-  <Sortable
+  <sortable.Column
     class="cards"
-    items={theory}
-    id={pose => pose}
-    name={pose => "The {pose.title}"}
+    board={@board}
+    index={0}
     label="Your theory"
-    flow={:across}
-    on.move={move_card(value)}
+    on.mount={window.on_click(click => hear_click(click.target?.as<Element>()), capture: true)}
   >
     view row(pose) {
-      <Card pose={pose} place={theory.find(pose) else 0} inspected={inspected}/>
+      <Card pose={pose} place={@shown.find(pose) else 0} inspected={inspected}/>
     }
-  </Sortable>
+  </sortable.Column>
+}
+
+fn moved(take theory: List<Pose>, move: Move<Pose>) -> List<Pose> {
+  move.apply(edit theory, pose => pose)
+  theory
 }
 
 pub view Card(pose: Pose, place: Int, inspected: Panel? = none) {

@@ -74,6 +74,13 @@ test "he performs a lifted card where it's shown, and that theory is saved" {
   expect card_titles(tab) == ["Flamingo", "Teapot", "Archer"]
 }
 
+test "he performs a lifted card where it's shown, even if nothing can be saved" {
+  tab = open_with_teapot_lifted()
+  tab.set_storage_full(true)
+  perform(tab)
+  expect tab.is_visible("Claim settled")
+}
+
 test "the clerk judges a lifted card where it's shown, and it stays there" {
   tab = open_with_teapot_lifted()
   tab.click("Ask the clerk")
@@ -142,6 +149,7 @@ test "however a card is held and a button is pressed, the order that shows is ju
   tab.add_touch_screen()
   tab.set_reduced_motion(true)
   tab.visit("/?bill=1")
+  tab.set_frame_rate(10)
   for (from, to) in [(2, 1), (2, 0), (1, 2)] {
     before = card_titles(tab)
     carry(tab, grip, from, to)
@@ -164,11 +172,14 @@ test "however a card is held and a button is pressed, the order that shows is ju
     } else {
       tab.click("Skip to the end")
       expect tab.is_visible("Claim settled") == is_right
+      tab.click(if is_right { "Look again" } else { "Think again" })
     }
 
-    tab.reload()
     expect card_titles(tab) == shown
   }
+
+  tab.reload()
+  expect card_titles(tab) == ["Flamingo", "Teapot", "Archer"]
 }
 
 test "while a card is lifted, each card's number is its place on the table" {
