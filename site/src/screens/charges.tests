@@ -1,0 +1,94 @@
+// What a player is charged for wrong theories and for the clerk's remarks.
+import test_tabs { BrowserTab, css, open_tab }
+import ./helpers { arrange, perform }
+
+with test_tabs
+
+// The remark that's on show.
+fn remark(tab: BrowserTab) -> Text? { tab.texts(css(".clerk q")).first() }
+
+fn ask_about(tab: BrowserTab, titles: [Str]) -> Text {
+  arrange(tab, titles)
+  tab.click("Ask the clerk")
+  remark(tab) else panic("the clerk always answers")
+}
+
+fn perform_wrongly(tab: BrowserTab, titles: [Str]) {
+  arrange(tab, titles)
+  perform(tab)
+  expect tab.is_visible("Not the same shirt")
+  tab.click("Think again")
+}
+
+// The seal that's on show, and what it was given for.
+fn award(tab: BrowserTab) -> Text {
+  "{tab.name_of(css(".settlement .rosette"))}: {tab.texts(css(".tally")).join("")}"
+}
+
+fn settle(tab: BrowserTab) -> Text {
+  arrange(tab, ["Flamingo", "Teapot"])
+  perform(tab)
+  award(tab)
+}
+
+test "a remark is still on show after a reload or another bill, and is free to hear again" {
+  set_time_limit(120s)
+  tab = open_tab("/?bill=1")
+  first = ask_about(tab, [])
+  expect first.ends_with("So the Flamingo came before the Archer.")
+  tab.reload()
+  expect remark(tab) == first
+  expect ask_about(tab, []) == first
+  tab.visit("/?bill=2")
+  expect remark(tab) is none
+  tab.back()
+  expect remark(tab) == first
+  expect ask_about(tab, []) == first
+  expect settle(tab) == "silver seal: 0 wrong theories and 1 word from the clerk."
+}
+
+test "the clerk repeats a remark that applies, before he sells a new one" {
+  set_time_limit(120s)
+  tab = open_tab("/?bill=1")
+  first = ask_about(tab, ["Flamingo", "Archer"])
+  expect first.ends_with("So the Teapot came before the Archer.")
+  expect ask_about(tab, ["Teapot", "Flamingo"]).ends_with("So the Flamingo came before the Teapot.")
+  expect ask_about(tab, ["Archer", "Flamingo"]) == first
+  expect settle(tab) == "silver seal: 0 wrong theories and 2 words from the clerk."
+}
+
+test "a wrong theory counts once, though it's performed in another tab or after a reload" {
+  set_time_limit(120s)
+  tab = open_tab("/?bill=1")
+  perform_wrongly(tab, ["Archer", "Flamingo"])
+  perform_wrongly(tab, ["Teapot", "Archer"])
+  perform_wrongly(open_tab("/?bill=1"), ["Archer", "Flamingo"])
+  tab.reload()
+  perform_wrongly(tab, ["Teapot", "Archer"])
+  if each(false, true) {
+    perform_wrongly(tab, ["Flamingo", "Archer"])
+    expect settle(tab) == "bronze seal: 3 wrong theories and 0 words from the clerk."
+  } else {
+    expect settle(tab) == "silver seal: 2 wrong theories and 0 words from the clerk."
+  }
+}
+
+test "counts from before help was remembered stay as they are, and later help adds to them" {
+  set_time_limit(120s)
+  tab = open_tab("/?bill=1")
+  tab.store(
+    :unsent,
+    "self-ironing-ledger",
+    `{"dockets":[{"bill":2,"theory":["teapot","concertina","pretzel","archer"],"jottings":"",`
+      + `"wrong_theories":0,"hints":3,"is_settled":true},{"bill":1,"theory":[],`
+      + `"jottings":"Cuff?","wrong_theories":2,"hints":0,"is_settled":false}]}`,
+  )
+
+  tab.reload()
+  for _ in 0..2 { perform_wrongly(tab, ["Archer", "Flamingo"]) }
+  expect tab.value("Your notes") == "Cuff?"
+  expect settle(tab) == "bronze seal: 3 wrong theories and 0 words from the clerk."
+  tab.visit("/?bill=2")
+  perform(tab)
+  expect award(tab) == "bronze seal: 0 wrong theories and 3 words from the clerk."
+}
