@@ -1,5 +1,8 @@
 // What a player is charged for wrong theories and for the clerk's remarks.
+import json
 import test_tabs { BrowserTab, css, open_tab }
+import ../rules/ledger { Ledger }
+import ../rules/poses { Pose }
 import ./helpers { arrange, perform }
 
 with test_tabs
@@ -91,4 +94,87 @@ test "counts from before help was remembered stay as they are, and later help ad
   tab.visit("/?bill=2")
   perform(tab)
   expect award(tab) == "bronze seal: 0 wrong theories and 3 words from the clerk."
+}
+
+type Order = Int where 0 <= it < 6
+type Step = ask(Order) | perform(Order) | rearrange(Order) | reload | other_tab | other_bill
+type Steps = List<Step> where it.size <= 14
+
+// Every order of bill 1. The first is its answer.
+const orders: List<List<Text>> = [
+  ["Flamingo", "Teapot", "Archer"],
+  ["Flamingo", "Archer", "Teapot"],
+  ["Teapot", "Flamingo", "Archer"],
+  ["Teapot", "Archer", "Flamingo"],
+  ["Archer", "Flamingo", "Teapot"],
+  ["Archer", "Teapot", "Flamingo"],
+]
+
+// This goes by the remark's own words, and not by the rules.
+fn applies(words: Str, order: Order) -> Bool {
+  if words == "I can find nothing against it." { return order == 0 }
+
+  titles = orders[order]
+  any later in 0..3 {
+    any earlier in 0..later {
+      words.ends_with("So the {titles[later]} came before the {titles[earlier]}.")
+    }
+  }
+}
+
+// Changes just the saved theory of bill 1, which is far quicker than moving the cards.
+fn lay_out(tab: BrowserTab, order: Order) {
+  var ledger = json.decode<Ledger>(tab.stored(:unsent, "self-ironing-ledger") else `{}`)
+  ledger.enter(1, :theory(orders[order].filter_map(title => Pose.from_name(title.lower_ascii()))))
+  tab.store(:unsent, "self-ironing-ledger", json.encode(ledger))
+}
+
+test "in any session, each different wrong theory and remark counts exactly once" (steps: Steps) {
+  set_time_limit(120s)
+  var tabs = [open_tab("/?bill=1"), open_tab("/?bill=1")]
+  var order: Order = 4, last_remark: Text? = none
+  var wrong = Set<Int>(), heard = Set<Text>(), owed: (Int, Int)? = none
+  for step in steps + [Step.perform(0)] {
+    tab = copy tabs[0]
+    if step is :ask(next) | :perform(next) | :rearrange(next) {
+      order = next
+      lay_out(tab, order)
+    }
+
+    match step {
+      :ask(_) => {
+        tab.click("Ask the clerk")
+        words = remark(tab) else panic("the clerk always answers")
+        expect applies(words, order)
+        expect heard.has(words) or not heard.any(earlier => applies(earlier, order))
+        if last_remark is some(last) and applies(last, order) { expect words == last }
+        heard.add(words)
+        last_remark = words
+      }
+      :perform(_) if order == 0 => {
+        (theories, remarks) = owed else (Int(wrong.size), Int(heard.size))
+        owed = (theories, remarks)
+        perform(tab)
+        expect tab.texts(css(".tally"))[0].words().filter_map(word => word.to_int())
+          == [theories, remarks]
+        tab.click("Look again")
+      }
+      :perform(_) => {
+        perform_wrongly(tab, [])
+        wrong.add(order)
+      }
+      :rearrange(_) => {}
+      :reload => tab.reload()
+      :other_tab => tabs.reverse()
+      :other_bill => {
+        tab.visit("/?bill=2")
+        tab.click("Ask the clerk")
+        tab.click("Have him perform it")
+        tab.visit("/?bill=1")
+      }
+    }
+
+    on_show = if last_remark is some(words) and applies(words, order) { last_remark } else { none }
+    for either in tabs { expect remark(either) == on_show }
+  }
 }
