@@ -22,6 +22,9 @@ It's written in Stet, whose pages are experimental. It has only been tried in Ch
 - Every mark can be seen. Each pose has its own chalk, and each of the ten shades is paler than the one before.
 - A bill's number always names the same case, since theories, notes, seals and links go by it.
 - He performs, and the clerk judges, the order in which the cards lay when the button was pressed. A lifted card is put down where it's shown, and that theory is saved. Escape, Tab or a click anywhere else abandons the move.
+- Until a bill is settled, each different wrong order and each different remark of the clerk's counts exactly once, across reloads and tabs. "I can find nothing against it" is a remark too. A repeated order still gets its whole performance and verdict.
+- If remarks that have been heard apply to the theory, the clerk repeats the latest of them, free. He sells a new one only when none does. His last remark is on show whenever it applies.
+- No seal, count, theory or note that an earlier release saved is lost or changed. Those releases didn't record what a count was for, so a repeat of that help counts as new.
 - A seal isn't lost or changed by a tab that's out of date, or by a browser that's killed.
 - The ledger starts from the one that earlier releases kept in plain local storage, and afterwards takes only new seals from there. It never writes there, so those releases don't see later work.
 - A verdict opens with both shirts in view, and with the focus on its stamp.

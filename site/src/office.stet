@@ -1,5 +1,6 @@
 // The ledger, as it's kept in the browser.
 import storage
+import ./rules/clues { Remarks }
 import ./rules/ledger { Entry, Ledger }
 import ./rules/poses { Pose }
 
@@ -17,9 +18,11 @@ pub fn arrange(bill: Int, theory: [Pose]) { enter(bill, :theory(theory)) }
 
 pub fn jot(bill: Int, jottings: Str) { enter(bill, :jottings(jottings)) }
 
-pub fn note_performance(bill: Int, is_right: Bool) { enter(bill, :performance(is_right)) }
+pub fn note_performance(bill: Int, order: [Pose], is_right: Bool) {
+  enter(bill, :performance(order, is_right))
+}
 
-pub fn note_hint(bill: Int) { enter(bill, :hint) }
+pub fn note_question(bill: Int, applying: Remarks) { enter(bill, :question(applying)) }
 
 // The entry goes in the newest ledger that's saved, since this tab's may be out of date.
 fn enter(bill: Int, entry: Entry) {

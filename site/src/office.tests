@@ -1,11 +1,17 @@
 import json
 import test_tabs { BrowserTab, TabStorageArea, css, open_blank_tab, open_tab }
+import ./rules/clues { Remark }
+import ./rules/findings { Finding }
 import ./rules/ledger { Docket }
 import ./screens/helpers
 
 with test_tabs
 
 const key = "self-ironing-ledger"
+
+// Bill 1's cards as they start, and what the clerk says of them.
+const first_order: List<Pose> = [:archer, :flamingo, :teapot]
+const first_remark = Remark.objection(:seen(Finding { panel: :left_cuff, mark: :wiped(:flamingo) }))
 
 // A tab that's frozen, or in the back/forward cache, doesn't hear what another tab saves.
 fn open_tab_that_missed(docket: Docket) -> BrowserTab {
@@ -37,6 +43,10 @@ test "a tab that missed a settlement doesn't take away its seal, its theory or i
       helpers.arrange(tab, ["Teapot"])
       expected.theory = [:teapot, :archer, :flamingo]
     }
+    "Ask the clerk" => {
+      tab.click("Ask the clerk")
+      expected.remarks = [first_remark]
+    }
     button => tab.click(button)
   }
 
@@ -44,10 +54,39 @@ test "a tab that missed a settlement doesn't take away its seal, its theory or i
 }
 
 test "a tab that missed some wrong theories and hints adds its own to them" {
-  tab = open_tab_that_missed(Docket { bill: 1, wrong_theories: 2, hints: 5 })
-  (button, wrong_theories, hints) = each(("Have him perform it", 3, 5), ("Ask the clerk", 2, 6))
+  missed = Docket { bill: 1, wrong_theories: 2, hints: 5 }
+  tab = open_tab_that_missed(missed)
+  (button, expected) = each(
+    ("Have him perform it", Docket { ..missed, wrong_theories: 3, wrong_orders: [first_order] }),
+    ("Ask the clerk", Docket { ..missed, hints: 6, remarks: [first_remark] }),
+  )
+
   tab.click(button)
-  expect saved_dockets(tab) == [Docket { bill: 1, wrong_theories, hints }]
+  expect saved_dockets(tab) == [expected]
+}
+
+test "a tab that missed a wrong theory and a remark isn't charged for either again" {
+  // This also applies to the first order, though he wouldn't choose it first.
+  heard = Remark.objection(:seen(Finding { panel: :right_cuff, mark: :survived(:archer) }))
+  missed = Docket {
+    bill: 1,
+    wrong_theories: 1,
+    hints: 1,
+    wrong_orders: [first_order],
+    remarks: [heard],
+  }
+
+  tab = open_tab_that_missed(missed)
+  tab.click(each("Have him perform it", "Ask the clerk"))
+  expect saved_dockets(tab) == [missed]
+}
+
+test "a saved remark that isn't true of the bill is never shown or repeated" {
+  forged = Remark.objection(:seen(Finding { panel: :collar, mark: :scorch(Int.max_value()) }))
+  tab = helpers.open_with_docket(Docket { bill: 1, remarks: [forged] })
+  expect tab.count(css(".clerk")) == 0
+  tab.click("Ask the clerk")
+  expect tab.has_text(css(".clerk"), "So the Flamingo came before the Archer.")
 }
 
 // A browser that's killed may not have written these areas to disk.
@@ -92,6 +131,7 @@ test "what an earlier release saved is still there, before and after the next en
       jottings: "Cuff?",
       wrong_theories: 2,
       hints: 2,
+      remarks: [first_remark],
     },
     Docket { bill: 2, is_settled: true },
   ]
@@ -104,5 +144,5 @@ test "a seal that's earned in a tab of an earlier release is kept, and so are th
   tab.store(:local, key, json.encode(Ledger { dockets: [settled] }))
   expect tab.is_visible(css(".seal-gold"))
   tab.click("Ask the clerk")
-  expect saved_dockets(tab) == [Docket { ..settled, jottings: "Cuff?" }]
+  expect saved_dockets(tab) == [Docket { ..settled, jottings: "Cuff?", remarks: [:approval] }]
 }

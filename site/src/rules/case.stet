@@ -1,6 +1,6 @@
 // A case is a ruined shirt, with what's known about it. The only way to make one is `Case.of`, so
 // every case that the page can show keeps the claims below.
-import ./clues { Clue }
+import ./clues { Clue, Remark, Remarks }
 import ./findings { Finding, examine, findings_are_true }
 import ./links { Link, is_order_of }
 import ./poses { Panel, Pose, trapeze }
@@ -73,6 +73,13 @@ fn can_deduce(truth: [Pose], poses: [Pose], has_waistcoat: Bool, statements: [St
     }
   }
 
+  claim every theory: List<Pose> {
+    if result and is_order_of(theory, poses) and theory != truth {
+      clues_shown(truth, poses, has_waistcoat, statements)
+        .any(clue => not clue.link(poses).holds_in(theory))
+    }
+  }
+
   clues = clues_shown(truth, poses, has_waistcoat, statements)
   deduce(poses, clues.map(clue => clue.link(poses))) == truth
 }
@@ -86,6 +93,7 @@ fn clues_shown(
   claim every clue in result {
     match clue {
       :seen(finding) => not (has_waistcoat and finding.panel.is_under_waistcoat)
+        and finding.is_on(cloth_after(truth, finding.panel), poses)
       :heard(statement) => statements.has(statement)
     }
   }
@@ -154,18 +162,38 @@ pub fn Case.differences(self, theory: [Pose]) -> List<Panel> {
   Panel.all.filter(panel => cloth_after(theory, panel) != cloth_after(@truth, panel))
 }
 
-// A clue that's shown, and that the theory goes against. Every wrong theory has one.
-pub fn Case.objection(self, theory: [Pose]) -> Clue? {
-  claim if is_order_of(theory, @poses) { (result is none) == (theory == @truth) }
-  claim if result is some(clue) {
-    clue.link(@poses).holds_in(@truth) and not clue.link(@poses).holds_in(theory)
-  }
-
-  claim if result is some(:heard(statement)) { @statements.has(statement) }
-  claim if result is some(:seen(finding)) {
-    not @hides(finding.panel) and finding.is_on(cloth_after(@truth, finding.panel), @poses)
-  }
+// The clues that are shown, and that the theory goes against. Every wrong theory has one.
+fn Case.objections(self, theory: [Pose]) -> List<Clue> {
+  claim if is_order_of(theory, @poses) { result.is_empty() == (theory == @truth) }
+  claim every clue in result { @is_fair_objection(clue, theory) }
 
   clues = clues_shown(@truth, @poses, @has_waistcoat, @statements)
-  clues.first_where(clue => not clue.link(@poses).holds_in(theory))
+  clues.filter(clue => not clue.link(@poses).holds_in(theory))
+}
+
+spec fn Case.is_fair_objection(self, clue: Clue, theory: [Pose]) -> Bool {
+  is_shown = match clue {
+    :heard(statement) => @statements.has(statement)
+    :seen(finding) =>
+      not @hides(finding.panel) and finding.is_on(cloth_after(@truth, finding.panel), @poses)
+  }
+
+  is_shown and clue.link(@poses).holds_in(@truth) and not clue.link(@poses).holds_in(theory)
+}
+
+// Every remark that applies to the theory.
+pub fn Case.remarks_on(self, theory: [Pose]) -> Remarks {
+  claim if is_order_of(theory, @poses) { result.has(:approval) == (theory == @truth) }
+  claim every remark in result {
+    if remark is :objection(clue) { @is_fair_objection(clue, theory) }
+  }
+
+  clues = @objections(theory)
+  if clues.is_empty() { [:approval] } else { clues.map(clue => Remark.objection(clue)) }
+}
+
+// An objection to one theory applies to every other that goes against its clue.
+pub proof fn an_objection_still_applies(case: Case, clue: Clue, theory: [Pose], later: [Pose]) {
+  require case.remarks_on(theory).has(:objection(clue))
+  claim case.remarks_on(later).has(:objection(clue)) == not clue.link(case.poses).holds_in(later)
 }

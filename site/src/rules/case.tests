@@ -1,3 +1,5 @@
+import ./bills { bill }
+
 test "a wrong theory differs on just the panels where its poses met" {
   case = Case.of([:flamingo, :teapot, :archer]) else panic("this is a fair case")
   expect case.poses == [:archer, :flamingo, :teapot]
@@ -39,4 +41,13 @@ test "the strongman smelled collar" {
   statement = Statement(:strongman, :owl, :magistrate)
   expect statement.words() == "I smelled collar before he sat down."
   expect statement.meaning() == "The Owl came some time before the Magistrate."
+}
+
+test "no two of a bill's remarks have the same words, so nobody pays twice to hear them" {
+  set_time_limit(120s)
+  case = bill(each(1..=100)).case
+  remarks = clues_shown(case.truth, case.poses, case.has_waistcoat, case.statements)
+      .map(clue => Remark.objection(clue))
+    + [Remark.approval]
+  expect Set.of(remarks.map(remark => remark.words(case.poses))).size == remarks.size
 }

@@ -14,10 +14,23 @@ pub fn Clue.link(self, poses: [Pose]) -> Link {
   }
 }
 
-pub fn Clue.explanation(self, poses: [Pose]) -> Text {
+fn Clue.explanation(self, poses: [Pose]) -> Text {
   match self {
     :seen(finding) => explain(finding, poses)
     :heard(statement) => "{statement.witness.title} was quite clear. {statement.meaning()}"
+  }
+}
+
+// What the clerk says of a theory. The ledger saves these.
+pub type Remark = approval | objection(Clue)
+
+// He always has something to say.
+pub type Remarks = List<Remark> where it.size > 0
+
+pub fn Remark.words(self, poses: [Pose]) -> Text {
+  match self {
+    :approval => "I can find nothing against it."
+    :objection(clue) => clue.explanation(poses)
   }
 }
 

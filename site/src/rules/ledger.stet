@@ -1,6 +1,7 @@
 // The assessor's record of each bill.
 import json { Json }
 import ./case { Case }
+import ./clues { Remark, Remarks }
 import ./links { is_order_of }
 import ./poses { Pose }
 
@@ -11,6 +12,11 @@ pub data Docket {
   wrong_theories: Int = 0,
   hints: Int = 0,
   is_settled: Bool = false,
+  // These say what the counts were for. Earlier releases didn't keep them, so a count may be
+  // higher.
+  wrong_orders: List<List<Pose>> = [],
+  // The one that was heard most recently is last.
+  remarks: List<Remark> = [],
 }
 
 pub data Ledger { dockets: List<Docket> = [] }
@@ -22,13 +28,22 @@ pub fn Ledger.docket(self, bill: Int) -> Docket {
   claim if @dockets.any(docket => docket.bill == bill) {
     @dockets.has(result)
   } else {
-    not result.is_settled and result.wrong_theories == 0 and result.hints == 0
+    not result.is_settled
+      and result.wrong_theories == 0
+      and result.hints == 0
+      and result.wrong_orders.is_empty()
+      and result.remarks.is_empty()
   }
 
   @dockets.first_where(docket => docket.bill == bill) else Docket { bill }
 }
 
-pub type Entry = theory(List<Pose>) | jottings(Text) | performance(is_right: Bool) | hint
+pub type Entry =
+  | theory(List<Pose>)
+  | jottings(Text)
+  | performance(order: List<Pose>, is_right: Bool)
+  // The clerk is asked about a theory, and chooses from the remarks that apply to it.
+  | question(applying: Remarks)
 
 pub fn Ledger.enter(edit self, bill: Int, entry: Entry) {
   spec before = old @docket(bill)
@@ -38,24 +53,71 @@ pub fn Ledger.enter(edit self, bill: Int, entry: Entry) {
     == if entry is :jottings(jottings) { jottings } else { before.jottings }
 
   // A seal is earned by a right performance and nothing else, and is then never lost or changed.
-  claim @docket(bill).is_settled == (before.is_settled or entry == :performance(true))
+  claim @docket(bill).is_settled == (before.is_settled or entry is :performance(_, true))
   claim if before.is_settled { @docket(bill).seal() == before.seal() }
 
-  // Until then, each wrong theory and each hint is counted.
-  spec is_mistake = entry == :performance(false) and not before.is_settled
-  spec is_help = entry == :hint and not before.is_settled
-  claim @docket(bill).wrong_theories == before.wrong_theories + if is_mistake { 1 } else { 0 }
-  claim @docket(bill).hints == before.hints + if is_help { 1 } else { 0 }
+  // Until then, each wrong order is remembered, and is counted if it's new.
+  spec is_new_mistake = entry is :performance(order, false)
+    and not before.is_settled
+    and not before.wrong_orders.has(order)
+  claim @docket(bill).wrong_theories == before.wrong_theories + if is_new_mistake { 1 } else { 0 }
+  claim every order: List<Pose> {
+    @docket(bill).wrong_orders.has(order)
+      == (before.wrong_orders.has(order)
+        or (is_new_mistake and entry == :performance(order, false)))
+  }
+
+  // So is each remark.
+  claim if entry is :question(applying) {
+    is_fair_answer(before, @docket(bill), applying)
+  } else {
+    @docket(bill).remarks == before.remarks and @docket(bill).hints == before.hints
+  }
 
   var docket = @docket(bill)
   match entry {
     :theory(theory) => docket.theory = theory
     :jottings(jottings) => docket.jottings = jottings
-    :performance(is_right) => docket.note_performance(is_right)
-    :hint => docket.note_hint()
+    :performance(order, is_right) => docket.note_performance(order, is_right)
+    :question(applying) => docket.note_question(applying)
   }
 
   @file(docket)
+}
+
+// His answer applies, and is only new if none that's been heard does. Only a new one is counted.
+spec fn is_fair_answer(before: Docket, after: Docket, applying: [Remark]) -> Bool {
+  answer = after.remarks.last() else return false
+  is_new = not before.remarks.has(answer)
+  applying.has(answer)
+    and is_new == not before.remarks.any(heard => applying.has(heard))
+    and after.hints == before.hints + if is_new and not before.is_settled { 1 } else { 0 }
+    and every remark: Remark {
+      after.remarks.has(remark) == (before.remarks.has(remark) or remark == answer)
+    }
+}
+
+spec fn Ledger.after(self, bill: Int, entry: Entry) -> Ledger {
+  var changed = copy self
+  changed.enter(bill, entry)
+  changed
+}
+
+spec fn Ledger.is_free(self, bill: Int, entry: Entry) -> Bool {
+  (before, after) = (@docket(bill), @after(bill, entry).docket(bill))
+  after.wrong_theories == before.wrong_theories and after.hints == before.hints
+}
+
+// Nobody pays twice. Whatever has been entered is free to repeat, and nothing stops it being free.
+pub proof fn a_repeat_is_free(
+  ledger: Ledger,
+  bill: Int,
+  entry: Entry,
+  later_bill: Int,
+  later: Entry,
+) {
+  claim ledger.after(bill, entry).is_free(bill, entry)
+  claim if ledger.is_free(bill, entry) { ledger.after(later_bill, later).is_free(bill, entry) }
 }
 
 // Adds the seals that were only earned in the other ledger, each with its theory.
@@ -76,7 +138,7 @@ pub fn Ledger.with_seals_of(self, other: Ledger) -> Ledger {
 
     (ours, theirs) = (@docket(listed.bill), other.docket(listed.bill))
     if theirs.is_settled and not ours.is_settled {
-      joined.file(Docket { ..theirs, jottings: ours.jottings })
+      joined.file(Docket { ..theirs, jottings: ours.jottings, remarks: ours.remarks })
     }
   }
 
@@ -85,7 +147,9 @@ pub fn Ledger.with_seals_of(self, other: Ledger) -> Ledger {
 
 spec fn keeps_seals(joined: Docket, ours: Docket, theirs: Docket) -> Bool {
   if ours.seal() is none and theirs.seal() is not none {
-    joined.seal() == theirs.seal() and joined.jottings == ours.jottings
+    joined.seal() == theirs.seal()
+      and joined.jottings == ours.jottings
+      and joined.remarks == ours.remarks
   } else {
     joined == ours
   }
@@ -93,6 +157,10 @@ spec fn keeps_seals(joined: Docket, ours: Docket, theirs: Docket) -> Bool {
 
 fn Ledger.file(edit self, docket: Docket) {
   claim @docket(docket.bill) == docket
+  claim every bill: Int {
+    bill == docket.bill or @docket(bill) == (old self).docket(bill)
+  }
+
   claim every other in old @dockets { other.bill == docket.bill or @dockets.has(other) }
 
   @dockets.retain(other => other.bill != docket.bill)
@@ -106,16 +174,35 @@ pub fn Docket.theory_for(self, case: Case) -> List<Pose> {
   if is_order_of(@theory, case.poses) { @theory } else { case.poses }
 }
 
+// The clerk's last remark, for as long as it applies to the theory.
+pub fn Docket.remark_on_show(self, case: Case) -> Remark? {
+  claim every remark: Remark {
+    (result == remark)
+      == (@remarks.last() == remark and case.remarks_on(@theory_for(case)).has(remark))
+  }
+
+  last = try @remarks.last()
+  if case.remarks_on(@theory_for(case)).has(last) { last } else { none }
+}
+
 // A settled claim stays as it was settled, whatever he's asked to perform afterwards.
-fn Docket.note_performance(edit self, is_right: Bool) {
+fn Docket.note_performance(edit self, order: List<Pose>, is_right: Bool) {
   claim if old @is_settled { self == old self } else { @is_settled == is_right }
 
   if @is_settled { return }
-  if is_right { @is_settled = true } else { @wrong_theories += 1 }
+  if is_right {
+    @is_settled = true
+  } else if not @wrong_orders.has(order) {
+    @wrong_orders.push(order)
+    @wrong_theories += 1
+  }
 }
 
-fn Docket.note_hint(edit self) {
-  if not @is_settled { @hints += 1 }
+fn Docket.note_question(edit self, applying: Remarks) {
+  answer = @remarks.last_where(heard => applying.has(heard)) else applying[0]
+  if not @is_settled and not @remarks.has(answer) { @hints += 1 }
+  @remarks.retain(heard => heard != answer)
+  @remarks.push(answer)
 }
 
 pub table Seal | praise: Str {

@@ -2,7 +2,6 @@
 import icons { Icon }
 import ../office
 import ../rules/bills { Bill, BillNumber }
-import ../rules/clues { Clue }
 import ../rules/poses { Pose }
 import ./inspection { Claimant, Gaze, Glass }
 import ./papers { Papers }
@@ -10,43 +9,25 @@ import ./parts { Rosette }
 import ./performance { Performance }
 import ./theory { Cards }
 
-type Advice = unasked | approval | objection(Clue)
-
 pub view Assessment(number: BillNumber, bill: Bill) {
   var gaze = Gaze()
-  var advice = Advice.unasked
 
   // This is a copy, so that another tab can't change a theory while he's performing it.
   var on_stage: List<Pose>? = none
 
   live docket = office.ledger.docket(number)
   live theory = @docket.theory_for(bill.case)
-
-  // The clerk's last remark, for as long as it applies to the theory.
-  live clerk_says: Text? = match @advice {
-    :approval if bill.case.objection(@theory) is none => "I can find nothing against it."
-    :objection(clue) if not clue.link(bill.case.poses).holds_in(@theory) =>
-      clue.explanation(bill.case.poses)
-    else => none
-  }
+  live remark = @docket.remark_on_show(bill.case)
 
   fn ask_clerk() {
-    if @clerk_says is none {
-      office.note_hint(number)
-      @advice = if bill.case.objection(@theory) is some(clue) {
-        :objection(clue)
-      } else {
-        :approval
-      }
-    }
-
-    if @advice is :objection(:seen(finding)) { @gaze.look_at(finding.panel) }
+    office.note_question(number, bill.case.remarks_on(@theory))
+    if @remark is some(:objection(:seen(finding))) { @gaze.look_at(finding.panel) }
   }
 
   // The result goes in the ledger at once, so walking out early doesn't spare a wrong theory.
   fn perform() {
     @on_stage = @theory
-    office.note_performance(number, bill.case.differences(@theory).is_empty())
+    office.note_performance(number, @theory, bill.case.differences(@theory).is_empty())
   }
 
   if @on_stage is some(order) {
@@ -68,7 +49,7 @@ pub view Assessment(number: BillNumber, bill: Bill) {
         <header>
           <h2>"Your theory"</h2>
           if @docket.seal() is some(seal) { <Rosette seal={seal}/> }
-          <Prompt clerk_says={@clerk_says}/>
+          <Prompt clerk_says={@remark?.words(bill.case.poses)}/>
           <button data-puts-down on.click={ask_clerk()}>
             <Icon name={icons.lightbulb}/>"Ask the clerk"
           </button>

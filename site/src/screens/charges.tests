@@ -1,5 +1,6 @@
 // What a player is charged for wrong theories and for the clerk's remarks.
 import json
+import random
 import test_tabs { BrowserTab, css, open_tab }
 import ../rules/ledger { Ledger }
 import ../rules/poses { Pose }
@@ -98,7 +99,25 @@ test "counts from before help was remembered stay as they are, and later help ad
 
 type Order = Int where 0 <= it < 6
 type Step = ask(Order) | perform(Order) | rearrange(Order) | reload | other_tab | other_bill
-type Steps = List<Step> where it.size <= 14
+
+// A page is too slow to try hundreds of generated lists, so a few long sessions are drawn by seed.
+fn draw_session(seed: Int) -> List<Step> {
+  var rng = random.new(seed)
+  List.filled_by(16, _ => {
+    order = rng.below(6)
+    steps: List<Step> = [
+      :ask(order),
+      :ask(order),
+      :perform(order),
+      :perform(order),
+      :rearrange(order),
+      :reload,
+      :other_tab,
+      :other_bill,
+    ]
+    steps[rng.below(steps.size)]
+  })
+}
 
 // Every order of bill 1. The first is its answer.
 const orders: List<List<Text>> = [
@@ -129,8 +148,9 @@ fn lay_out(tab: BrowserTab, order: Order) {
   tab.store(:unsent, "self-ironing-ledger", json.encode(ledger))
 }
 
-test "in any session, each different wrong theory and remark counts exactly once" (steps: Steps) {
+test "in any session, each different wrong theory and remark counts exactly once" {
   set_time_limit(120s)
+  steps = draw_session(each(0..12))
   var tabs = [open_tab("/?bill=1"), open_tab("/?bill=1")]
   var order: Order = 4, last_remark: Text? = none
   var wrong = Set<Int>(), heard = Set<Text>(), owed: (Int, Int)? = none

@@ -17,7 +17,8 @@ pub view Handbook(poses: [Pose]) {
         </p>
         <p>
           "Be right at the first performance, without the clerk, for a gold seal. "
-          "Up to two wrong theories or words from the clerk earn silver, and more earn bronze."
+          "Up to two wrong theories or words from the clerk earn silver, and more earn bronze. "
+          "The same theory or word only counts once."
         </p>
         <p>
           "To move a card, drag it, or tap its handle and then its new place. With a keyboard, "
