@@ -146,3 +146,34 @@ test "a seal that's earned in a tab of an earlier release is kept, and so are th
   tab.click("Ask the clerk")
   expect saved_dockets(tab) == [Docket { ..settled, jottings: "Cuff?", remarks: [:approval] }]
 }
+
+// An earlier release writes back only the fields that it knows.
+fn save_as_earlier_release(tab: BrowserTab) {
+  dockets = saved_dockets(tab).map(docket => Docket { ..docket, wrong_orders: [], remarks: [] })
+  tab.store(:unsent, key, json.encode(Ledger { dockets }))
+}
+
+test "help isn't charged again after a save in a tab that's still on an earlier release" {
+  tab = open_tab("/?bill=1")
+  for _ in 0..2 {
+    tab.click("Ask the clerk")
+    tab.click("Have him perform it")
+    save_as_earlier_release(tab)
+    tab.reload()
+    expect tab.has_text(css(".clerk"), "So the Flamingo came before the Archer.")
+  }
+
+  expect saved_dockets(tab) == [Docket { bill: 1, wrong_theories: 1, hints: 1 }]
+}
+
+test "a ledger that can't be read is set aside, with the help that it had paid for" {
+  tab = open_tab("/?bill=1")
+  tab.click("Ask the clerk")
+  tab.store(:unsent, key, "torn", is_heard: false)
+  tab.reload()
+  tab.type("Your notes", "?")
+  expect tab.stored(:unsent, "{key}.unread") == "torn" and tab.count(css(".clerk")) == 0
+  tab.click("Ask the clerk")
+  expect saved_dockets(tab)
+    == [Docket { bill: 1, jottings: "?", hints: 1, remarks: [first_remark] }]
+}
