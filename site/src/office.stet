@@ -12,7 +12,10 @@ live earlier = storage.slot(ledger_key, Ledger {})
 // This area outlasts a browser that's killed.
 live saved = storage.slot(ledger_key, @earlier.value, area: :unsent)
 
-pub live ledger = @saved.value.with_seals_of(@earlier.value)
+// A tab on the last release drops what the counts were for when it saves, so that's kept here too.
+live spare = storage.slot("self-ironing-spare-ledger", Ledger {}, area: :unsent)
+
+pub live ledger = @saved.value.with_help_of(@spare.value).with_seals_of(@earlier.value)
 
 pub fn arrange(bill: Int, theory: [Pose]) { enter(bill, :theory(theory)) }
 
@@ -26,9 +29,12 @@ pub fn note_question(bill: Int, applying: Remarks) { enter(bill, :question(apply
 
 // The entry goes in the newest ledger that's saved, since this tab's may be out of date.
 fn enter(bill: Int, entry: Entry) {
-  earlier_ledger = @earlier.value
+  @spare.read_again()
+  (spare_ledger, earlier_ledger) = (@spare.value, @earlier.value)
   @saved.change(it => {
-    it = it.with_seals_of(earlier_ledger)
+    it = it.with_help_of(spare_ledger).with_seals_of(earlier_ledger)
     it.enter(bill, entry)
   })
+
+  if entry is :performance(_, _) | :question(_) { @spare.set(@saved.value) }
 }

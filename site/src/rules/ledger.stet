@@ -155,6 +155,27 @@ spec fn keeps_seals(joined: Docket, ours: Docket, theirs: Docket) -> Bool {
   }
 }
 
+// Puts back the wrong orders and remarks that have been dropped since the spare copy was made.
+pub fn Ledger.with_help_of(self, spare: Ledger) -> Ledger {
+  claim every bill: Int { result.docket(bill).without_help() == @docket(bill).without_help() }
+
+  Ledger { dockets: @dockets.map(docket => docket.with_help_of(spare.docket(docket.bill))) }
+}
+
+spec fn Docket.without_help(self) -> Docket { Docket { ..self, wrong_orders: [], remarks: [] } }
+
+// A docket that's behind the spare was started afresh, and hasn't paid for that help.
+fn Docket.with_help_of(self, spare: Docket) -> Docket {
+  claim if self == spare.without_help() { result == spare }
+  claim if self != @without_help() { result == self }
+
+  is_behind = @wrong_theories < spare.wrong_theories or @hints < spare.hints
+    or (spare.is_settled and not @is_settled)
+  if is_behind or not @wrong_orders.is_empty() or not @remarks.is_empty() { return self }
+
+  Docket { ..self, wrong_orders: spare.wrong_orders, remarks: spare.remarks }
+}
+
 fn Ledger.file(edit self, docket: Docket) {
   claim @docket(docket.bill) == docket
   claim every bill: Int {
