@@ -11,6 +11,7 @@
 dl { display: grid; grid-template-columns: auto 1fr; gap: 0 0.6rem; margin: 0; font-size: 0.92rem; }
 dt { color: var(--faded-ink); font-style: italic; font-weight: normal; }
 dd { display: flex; flex-wrap: wrap; gap: 0 0.6rem; margin: 0; }
+.caveat { color: var(--faded-ink); font-size: 0.85rem; line-height: 1.15; }
 
 .scorch-chart { margin: 0; }
 .scorch-chart ol { display: flex; gap: 2px; margin: 0; padding: 0; list-style: none; }

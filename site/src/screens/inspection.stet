@@ -99,7 +99,7 @@ pub view Glass(case: Case, edit gaze: Gaze) {
     <tabs.Panel id="panels" class="close-up">
       if case.hides(@panel) { <CoveredSwatch/> } else { <Swatch cloth={@cloth} panel={@panel}/> }
       <dl>
-        <dt>"Ironed by"</dt>
+        <dt>"Pose that irons it"</dt>
         <dd>
           if case.poses.has(@panel.ironed_by()) {
             <PoseName pose={@panel.ironed_by()}/>
@@ -107,12 +107,17 @@ pub view Glass(case: Case, edit gaze: Gaze) {
             "no pose on this bill"
           }
         </dd>
-        <dt>"Creased by"</dt>
+        <dt>"Poses that crease it"</dt>
         <dd>
           for pose in @rumplers { <PoseName pose={pose}/> }
           if @rumplers.is_empty() { "no pose on this bill" }
         </dd>
       </dl>
+      if not @rumplers.is_empty() {
+        <p class="caveat">
+          "Each creases it whenever he does that pose, whether or not the crease is still there."
+        </p>
+      }
       if case.poses.any(pose => pose.scorches) {
         <ScorchChart case={case} matched={if case.hides(@panel) { none } else { @cloth.scorch }}/>
       }

@@ -17,6 +17,29 @@ test "the man and the glass both draw the newer crease over the older" {
   expect tab.texts(css(".glass dd")) == ["Archer", "Flamingo"]
 }
 
+test "the glass says which poses crease a panel, in the same words whether or not a crease is left" {
+  tab = open_tab("/?bill=12")
+  (panel, cloth, ironer, rumplers) = each(
+    ("collar", "No creases.", "Owl", "Bat Pretzel"),
+    ("right cuff", "Archer across Scorpion.", "no pose on this bill", "Archer Scorpion"),
+  )
+
+  tab.click(panel)
+  expect (tab.attribute(css(".swatch"), "aria-label") else "").starts_with(cloth)
+  expect tab.texts(css(".glass dt")) == ["Pose that irons it", "Poses that crease it"]
+  expect tab.texts(css(".glass dd:first-of-type")) == [ironer]
+  expect tab.texts(css(".glass dd:last-of-type .pose-name")).join(" ") == rumplers
+  expect tab.texts(css(".glass .caveat"))
+    == ["Each creases it whenever he does that pose, whether or not the crease is still there."]
+}
+
+test "the glass says so when no pose creases a panel" {
+  tab = open_tab("/?bill=1")
+  tab.click("yoke")
+  expect tab.texts(css(".glass dd:last-of-type")) == ["no pose on this bill"]
+  expect tab.count(css(".glass .caveat")) == 0
+}
+
 test "he turns around when he's asked to, or when a panel on his other side is picked" {
   tab = open_tab("/?bill=1")
   tab.click("paunch")
