@@ -1,5 +1,7 @@
 // What can be seen together on a laptop, without scrolling the page.
-import test_tabs { BoundingBox, BrowserTab, css, open_tab }
+import test_tabs { BoundingBox, BrowserTab, css, open_tab, wait }
+import ../rules/ledger { Docket }
+import ./helpers { open_with_docket }
 
 with test_tabs
 
@@ -23,5 +25,81 @@ test "at 1366x650, the man, the glass, the buttons and the cards all show, with 
   tab.resize(1366, 650)
   expect cut_off(tab, 1366, 650) == []
   tab.click("Ask the clerk")
+  expect cut_off(tab, 1366, 650) == []
+}
+
+// Whether each of these parts lies inside one of the frames, and so isn't spilled or clipped.
+fn are_framed(tab: BrowserTab, parts: Str, frames: Str) -> Bool {
+  outers = tab.bounding_boxes(css(frames))
+  tab.bounding_boxes(css(parts)).all(inner => outers.any(outer => contains(outer, inner)))
+}
+
+fn expect_all_in_view(tab: BrowserTab, width: Int, height: Int) {
+  expect cut_off(tab, width, height) == []
+  expect tab.bounding_box(css(".hoarding")).height <= F64(height)
+  expect are_framed(tab, ".man", ".claimant")
+  expect are_framed(tab, ".glass :is([role=tab], .swatch, dt, .pose-name, p, figure)", ".glass")
+  expect are_framed(tab, ".pose-card :is(h3, em, b, span)", ".pose-card")
+
+  // Nothing has been made to fit by shrinking it out of sight.
+  expect tab.bounding_box(css(".claimant .man")).height >= 240.0
+  expect tab.bounding_box(css(".swatch")).height >= 140.0
+}
+
+// The tour has six kinds of bill, and bill 152 has eight poses and four witnesses.
+test "every kind of bill fits at 1366x650, whichever panel is under the glass" {
+  set_time_limit(120s)
+  tab = open_tab(
+    "/?bill={each(1, 2, 3, 4, 5, 6, 7, 8, 9, 10, 11, 12, 13, 14, 15, 16, 17, 18, 152)}"
+  )
+  tab.resize(1366, 650)
+  tab.set_reduced_motion(true)
+  expect_all_in_view(tab, 1366, 650)
+  tab.click("Ask the clerk")
+  for panel in tab.texts(css(".glass [role=tab]")) {
+    tab.click(panel)
+    expect_all_in_view(tab, 1366, 650)
+  }
+}
+
+test "a bill fits any larger window, with a seal and the clerk's remark beside the buttons" {
+  set_time_limit(120s)
+  tab = open_with_docket(Docket { bill: each(1, 4, 12, 152), is_settled: true })
+  tab.resize(1366, 650)
+  tab.click("Ask the clerk")
+  tab.click("left shoulder")
+  for width in [1366, 1536, 2560] {
+    for height in [650, 720, 768, 800, 864, 865, 1080, 1440] {
+      tab.resize(width, height)
+      expect_all_in_view(tab, width, height)
+    }
+  }
+}
+
+test "each statement and the notes can be reached, by the wheel or the keys, and the page stays put" {
+  set_time_limit(120s)
+  tab = open_tab("/?bill={each(12, 14, 152)}")
+  tab.resize(1366, 650)
+  tab.set_reduced_motion(true)
+  uses_keys = each(false, true)
+  tab.focus("Programme")
+  if uses_keys { tab.press("tab") }
+
+  parts = css(".testimony, textarea")
+  var seen = Set<Int>()
+  for _ in 0..12 {
+    sheet = tab.bounding_box(css(".papers"))
+    for index, part in tab.bounding_boxes(parts) {
+      if contains(sheet, part) { seen.add(index) }
+    }
+
+    if seen.size == tab.count(parts) { break }
+    if uses_keys { tab.press("down") } else { tab.scroll_by(css(".papers"), 0.0, 40.0) }
+    wait(300ms)
+  }
+
+  expect seen.size == tab.count(parts)
+  if uses_keys { tab.press("tab") } else { tab.click("Your notes") }
+  expect tab.is_focused("Your notes")
   expect cut_off(tab, 1366, 650) == []
 }
