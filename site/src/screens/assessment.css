@@ -20,6 +20,12 @@
   line-height: 1.2;
 }
 
+/* A laptop has width to spare and no height, so the glass is wider and shorter. */
+@media (min-width: 80rem) and (max-height: 54rem) {
+  .assessment { grid-template: 1fr auto / minmax(0, 4fr) minmax(0, 4fr) minmax(0, 6.4fr); gap: 0.6rem; }
+  .theory { padding-bottom: 0.5rem; }
+}
+
 /* On a tablet the papers go along the top, and on a phone everything is in one column. */
 @media (max-width: 62rem) {
   .assessment { grid-template: auto minmax(24rem, auto) auto / minmax(0, 1fr) minmax(0, 1fr); }

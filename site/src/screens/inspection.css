@@ -20,6 +20,17 @@ dd { display: flex; flex-wrap: wrap; gap: 0 0.6rem; margin: 0; }
 .scorch-chart [aria-current] { position: relative; outline: 3px solid var(--pencil); }
 figcaption { margin-top: 0.25rem; color: var(--faded-ink); font-size: 0.88rem; text-align: center; }
 
+/* On a laptop, the poses go beside the cloth, and the button keeps off his feet. */
+@media (min-width: 80rem) and (max-height: 54rem) {
+  :global(.claimant) .turn { width: 7rem; height: auto; padding: 0.15rem 0.4rem; line-height: 1.1; white-space: normal; }
+  .glass :global(.panel-tabs) { display: grid; grid-template-columns: repeat(5, auto); }
+  .glass { gap: 0.35rem; padding-block: 0.5rem; }
+  .close-up { display: grid; grid-template: auto 1fr auto / minmax(0, 1fr) 15rem; gap: 0.35rem 0.7rem; }
+  .close-up :global(.swatch) { grid-row: 1 / 3; height: 100%; min-height: 8rem; contain: size; }
+  dl { grid-template-columns: 1fr; }
+  .scorch-chart { grid-column: 1 / -1; }
+}
+
 @container (max-width: 17rem) {
   .turn { inset: auto 0.3rem 0.3rem; height: 2rem; min-height: 0; padding: 0; font-size: 0.7rem; }
 }

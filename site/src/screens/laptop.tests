@@ -37,9 +37,11 @@ fn are_framed(tab: BrowserTab, parts: Str, frames: Str) -> Bool {
 fn expect_all_in_view(tab: BrowserTab, width: Int, height: Int) {
   expect cut_off(tab, width, height) == []
   expect tab.bounding_box(css(".hoarding")).height <= F64(height)
-  expect are_framed(tab, ".man", ".claimant")
+  expect are_framed(tab, ".claimant .man", ".claimant")
   expect are_framed(tab, ".glass :is([role=tab], .swatch, dt, .pose-name, p, figure)", ".glass")
   expect are_framed(tab, ".pose-card :is(h3, em, b, span)", ".pose-card")
+  turn = tab.bounding_box("Turn him around")
+  expect not tab.bounding_boxes(css(".claimant .slipper")).any(foot => foot.overlaps(turn))
 
   // Nothing has been made to fit by shrinking it out of sight.
   expect tab.bounding_box(css(".claimant .man")).height >= 240.0

@@ -1,3 +1,4 @@
+.papers:focus-visible { outline-color: var(--paper); }
 .ruled { padding-top: 0.5rem; border-top: 3px double var(--faded-ink); }
 
 .testimony { display: grid; grid-template-columns: auto 1fr; gap: 0.6rem; font-size: 0.92rem; line-height: 1.2; }
@@ -24,6 +25,17 @@ textarea {
   resize: none;
 
   &:not(:focus-visible) { box-shadow: none; }
+}
+
+/* Beside the man, the sheet is as tall as he is, and scrolls. */
+@media (width > 62rem) {
+  .papers { contain: size; overflow-y: auto; padding-bottom: 0; scroll-padding-bottom: 1.5rem; scrollbar-color: var(--faded-ink) var(--paper); }
+
+  /* A browser may hide its scrollbar, so a label sticks to the foot of the sheet. The sheet's bottom
+     margin covers it, once that's in view. */
+  .papers::before, .papers::after { position: relative; flex: 0 0 1.25rem; order: 1; margin-inline: -0.9rem; }
+  .papers::before { content: "More below ▾" / ""; position: sticky; bottom: 0; margin-top: -0.5rem; background: var(--ink); color: var(--gold); font: bold 0.78rem / 1.25rem var(--slab); text-align: center; }
+  .papers::after { content: ""; margin-top: -1.75rem; background: var(--paper); }
 }
 
 @media (max-width: 62rem) {

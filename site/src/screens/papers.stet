@@ -8,7 +8,8 @@ import ../rules/shirt { Cloth }
 import ../rules/testimony { Statement }
 
 pub view Papers(bill: Bill, jottings: Text, on.jot: Text) {
-  <section class="sheet papers">
+  // It takes the focus, so that the keys can scroll it.
+  <section class="sheet papers" aria-label="Memo, statements and notes" tabindex="0">
     <h2>"Memo from the Company"</h2>
     <p>{bill.memo}</p>
     if bill.case.statements.is_empty() {

@@ -133,10 +133,10 @@ fn expect_man_painted(tab: BrowserTab, legend: Legend, man: Str, panel: Str) {
   }
 }
 
-// These bills have all ten poses between them, and the darkest scorch and the palest. The last is
-// on a phone that's tall enough to need no scrolling.
+// These bills have all ten poses between them, and the darkest scorch and the palest. The last two
+// are on a small laptop, and on a phone that's tall enough to need no scrolling.
 fn open_each_sample() -> BrowserTab {
-  (bill, width, height) = each((5, 1280, 800), (12, 1280, 800), (4, 360, 2400))
+  (bill, width, height) = each((5, 1280, 800), (12, 1280, 800), (12, 1366, 650), (4, 360, 2400))
   tab = open_tab("/?bill={bill}")
   tab.resize(width, height, pixel_ratio)
   tab
@@ -178,6 +178,25 @@ test "each difference in a verdict can be seen, on the men and side by side" {
       expect_man_painted(tab, legend, man, panel)
     }
   }
+}
+
+// The label is a dark band along the foot of the sheet.
+fn says_there_is_more(tab: BrowserTab) -> Bool {
+  photograph(tab, "papers")
+  sheet = tab.bounding_box(css(".papers"))
+  foot = BoundingBox { ..sheet, y: sheet.y + sheet.height - 20.0, height: 16.0 }
+  picture_in(foot).percent_in(colors.rgb(0x2a, 0x17, 0x12)) >= 50
+}
+
+test "the papers say when there's more below, and only then" {
+  browser_only()
+  set_time_limit(120s)
+  (bill, has_more) = each((1, false), (12, true), (152, true))
+  tab = open_tab("/?bill={bill}")
+  tab.resize(1366, 650, pixel_ratio)
+  expect says_there_is_more(tab) == has_more
+  tab.scroll_by(css(".papers"), 0.0, 1000.0)
+  expect not says_there_is_more(tab)
 }
 
 // WCAG asks this of the sign that a control has the focus.
