@@ -27,15 +27,36 @@ textarea {
   &:not(:focus-visible) { box-shadow: none; }
 }
 
-/* Beside the man, the sheet is as tall as he is, and scrolls. */
+/* Beside the man, the sheet is as tall as he is, and scrolls. A browser may hide its scrollbar, so
+   the foot of the sheet is shaded until the paper at its end comes over that. */
 @media (width > 62rem) {
-  .papers { contain: size; overflow-y: auto; padding-bottom: 0; scroll-padding-bottom: 1.5rem; scrollbar-color: var(--faded-ink) var(--paper); }
+  .papers {
+    container-type: scroll-state;
+    contain: size;
+    overflow-y: auto;
+    padding-bottom: 0.4rem;
+    scroll-padding-bottom: 1.5rem;
+    background:
+      linear-gradient(transparent, var(--paper) 25%) bottom / 100% 2rem no-repeat local,
+      linear-gradient(transparent, var(--faded-ink)) bottom / 100% 1.25rem no-repeat,
+      var(--paper);
+    scrollbar-color: var(--faded-ink) var(--paper);
+  }
+}
 
-  /* A browser may hide its scrollbar, so a label sticks to the foot of the sheet. The sheet's bottom
-     margin covers it, once that's in view. */
-  .papers::before, .papers::after { position: relative; flex: 0 0 1.25rem; order: 1; margin-inline: -0.9rem; }
-  .papers::before { content: "More below ▾" / ""; position: sticky; bottom: 0; margin-top: -0.5rem; background: var(--ink); color: var(--gold); font: bold 0.78rem / 1.25rem var(--slab); text-align: center; }
-  .papers::after { content: ""; margin-top: -1.75rem; background: var(--paper); }
+/* Where the browser can tell, it's said in words too. The label takes up no room. */
+@container scroll-state(scrollable: bottom) {
+  .papers::after {
+    content: "More below ▾" / "";
+    position: sticky;
+    bottom: -0.4rem;
+    flex: none;
+    margin: -1.75rem -0.9rem 0;
+    background: var(--ink);
+    color: var(--gold);
+    font: bold 0.78rem / 1.25rem var(--slab);
+    text-align: center;
+  }
 }
 
 @media (max-width: 62rem) {
