@@ -27,7 +27,7 @@ It's written in Stet, whose pages are experimental. It has only been tried in Ch
 - No seal, count, theory or note that an earlier release saved is lost or changed. Those releases didn't record what a count was for, so a repeat of that help counts as new.
 - A seal isn't lost or changed by a tab that's out of date, or by a browser that's killed.
 - The ledger starts from the one that earlier releases kept in plain local storage, and afterwards takes only new seals from there. It never writes there, so those releases don't see later work.
-- A tab on the last release drops what the counts were for when it saves. The page keeps a spare copy of the ledger, and puts that back.
+- A tab on the last release drops what the counts were for when it saves. The page keeps a spare copy of the unsettled bills, and puts that back.
 - A verdict opens with both shirts in view, and with the focus on its stamp.
 - The keyboard's focus can always be seen.
 - The glass names the poses that iron and crease a panel whenever they're done. Those words are the same whatever is on the cloth, so they give away no order.

@@ -36,5 +36,5 @@ fn enter(bill: Int, entry: Entry) {
     it.enter(bill, entry)
   })
 
-  if entry is :performance(_, _) | :question(_) { @spare.set(@saved.value) }
+  if entry is :performance(_, _) | :question(_) { @spare.set(@saved.value.unsettled()) }
 }

@@ -155,6 +155,11 @@ spec fn keeps_seals(joined: Docket, ours: Docket, theirs: Docket) -> Bool {
   }
 }
 
+// Only these bills can still be charged for, so only they need a spare copy.
+pub fn Ledger.unsettled(self) -> Ledger {
+  Ledger { dockets: @dockets.filter(docket => not docket.is_settled) }
+}
+
 // Puts back the wrong orders and remarks that have been dropped since the spare copy was made.
 pub fn Ledger.with_help_of(self, spare: Ledger) -> Ledger {
   claim every bill: Int { result.docket(bill).without_help() == @docket(bill).without_help() }
@@ -170,7 +175,6 @@ fn Docket.with_help_of(self, spare: Docket) -> Docket {
   claim if self != @without_help() { result == self }
 
   is_behind = @wrong_theories < spare.wrong_theories or @hints < spare.hints
-    or (spare.is_settled and not @is_settled)
   if is_behind or not @wrong_orders.is_empty() or not @remarks.is_empty() { return self }
 
   Docket { ..self, wrong_orders: spare.wrong_orders, remarks: spare.remarks }
