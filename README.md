@@ -2,7 +2,7 @@
 
 A deduction puzzle, as a web page of HTML and SVG. A circus performer has ironed his shirt without taking it off. You are the insurance assessor, and must work out the order in which he did it.
 
-Click the parts of his shirt to put them under the glass, and turn him around to see the rest. Drag his poses into order (or use a card's handle, by tapping or with Space and the arrows), and have him perform your theory beside the evidence. The clerk will point out a flaw if you ask, at the cost of the gold seal. Twelve bills bring in scorches, a trapeze, a waistcoat and five witnesses, and then a tour makes up cases without end. Your theories, notes and seals are kept in the browser, and `?bill=9` opens bill 9.
+Click the parts of his shirt to put them under the glass, and turn him around to see the rest. Drag his poses into order (or use a card's handle, by tapping or with Space and the arrows), and have him perform your theory beside the evidence. The clerk will point out a flaw if you ask, at the cost of the gold seal, and the same help never counts twice. Twelve bills bring in scorches, a trapeze, a waistcoat and five witnesses, and then a tour makes up cases without end. Your theories, notes and seals are kept in the browser, and `?bill=9` opens bill 9.
 
 It's written in Stet, whose pages are experimental. It has only been tried in Chromium.
 
@@ -53,7 +53,8 @@ For every case that passes the check:
 
 - Exactly one order fits the uncovered panels and the statements.
 - Every wrong order leaves different marks on at least one panel, and the panels reported as different are just those that are.
-- The clerk has an objection to every wrong order, and none to the right one. It's true of what really happened, and comes from an uncovered panel or one of the bill's statements.
+- The clerk has an objection to every wrong order, and none to the right one. It's true of what really happened, and comes from an uncovered panel or one of the bill's statements. It goes on applying to just the theories that go against it.
+- The remark on show is the last one in the ledger, just when that applies to the theory, whatever was saved.
 - Every scorch, on the evidence or at any point in a performance, has a shade on the case's chart, and each of those has a color.
 - The cards are the case's poses, once each, whatever theory was saved.
 
@@ -63,7 +64,9 @@ And besides:
 - Each witness's statement allows just the spacing that it should, such as exactly one pose between for the clown. No two poses share a name, a deed or a smell.
 - The elimination always ends, and doesn't panic.
 - If the tour deals a case, its cards don't start in the answer, and it has witnesses just when it has the waistcoat.
-- An entry in the ledger changes only its own part of its own bill. It settles the bill only if it's a performance that's entered as right, and the seal then never changes. Until then every wrong theory and hint is counted: none earns gold, one or two silver, and more bronze. A bill with no docket starts with none of either.
+- An entry in the ledger changes only its own part of its own bill. It settles the bill only if it's a performance that's entered as right, and the seal then never changes. Until then each wrong order and each remark is remembered, and adds one to its count just when it's new. A total of none earns gold, one or two silver, and more bronze. A bill with no docket starts with none of either.
+- The clerk answers with one of the remarks that apply, and with a new one only if none of them has been heard. Entering the same performance or question again adds nothing, whatever is entered in between. Giving the ledger the right order and remarks is only tested.
+- Putting back help from the spare copy changes no seal, count, theory or note. That the copy is kept up to date is only tested.
 - Taking in an earlier release's seals adds each one that's missing, and changes no other seal and no notes.
 - The ledger's first unsettled bill is unsettled, and those that it passes over are settled.
 - The panel that's being looked at is on the side of him that shows.
@@ -75,9 +78,12 @@ And besides:
 - **That the page shows enough.** Bills 1 to 18, and two with huge numbers, are solved from just the cards' words, the colors of the marks and the witnesses' own words. The 18 are then played to a gold seal.
 - **That a number keeps its case.** rules/golden/bills.txt records the first 150, and six far along the tour.
 - **That the right marks are drawn,** on the man, under the glass, in the book of poses and in the verdict, on two or three bills each.
-- **That they can be seen.** Every shade is measured against the next, and every chalk against the others, for ordinary color vision. No clue rests on color alone, since the glass names each crease and shade. Any two creases on a panel cross. On bills 4, 5 and 12, one of them at a phone's width, Chromium's pixels are read back: each crease and scorch is painted in its color, and under the glass and in the verdict each newer crease cuts the older ones. So that a wrong shirt is *visibly* different rests on these tests as well as on the proof.
-- **The wording** of every witness and deed, the clerk and the laws of the cloth, and what the memos say of their evidence.
+- **That they can be seen.** Every shade is measured against the next, and every chalk against the others, for ordinary color vision. No clue rests on color alone, since the glass names each crease and shade. Any two creases on a panel cross. On bills 4, 5 and 12, at a phone's width and a laptop's among others, Chromium's pixels are read back: each crease and scorch is painted in its color, and under the glass and in the verdict each newer crease cuts the older ones. So that a wrong shirt is *visibly* different rests on these tests as well as on the proof.
+- **The wording** of every witness and deed, the clerk, the glass and the laws of the cloth, and what the memos say of their evidence.
 - **That the focus can be seen,** by Chromium's pixels at each Tab stop of each screen, and that a verdict opens on both shirts, in five sizes of window.
+- **That the order on the screen is the one that's judged,** with a card held by the keys, its handle or the mouse, and a button pressed by a click, a tap, Enter or a script.
+- **That the page charges once,** by twelve drawn sessions of bill 1 in two tabs, against a plain model, and that no two remarks of a bill have the same words, on the first 100.
+- **That a bill fits a laptop.** Bills 1 to 18 and 152 are measured at 1366x650 with each panel under the glass, and four of them in 24 sizes of window. That's in Liberation Serif, and a player's font may be another.
 - The controls, the performance, what the page enters in the ledger, saving, two tabs at once, a tab that's out of date, a crash (as the loss of local storage), an earlier release's ledger, reduced motion, and fitting a phone.
 
 ## The code
