@@ -162,7 +162,9 @@ pub fn Ledger.unsettled(self) -> Ledger {
 
 // Puts back the wrong orders and remarks that have been dropped since the spare copy was made.
 pub fn Ledger.with_help_of(self, spare: Ledger) -> Ledger {
-  claim every bill: Int { result.docket(bill).without_help() == @docket(bill).without_help() }
+  claim every bill: Int {
+    result.docket(bill).without_help() == @docket(bill).without_help()
+  }
 
   Ledger { dockets: @dockets.map(docket => docket.with_help_of(spare.docket(docket.bill))) }
 }
