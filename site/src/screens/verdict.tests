@@ -2,7 +2,7 @@ import test_tabs { BrowserTab, css, open_tab, wait }
 import ../rules/ledger { Docket }
 import ../rules/poses { Pose }
 import ../rules/sleuth { act_out }
-import ./helpers { open_with_docket, perform }
+import ./helpers { arrange, open_with_docket, perform }
 import ./reading { read_legend }
 
 with test_tabs
@@ -36,6 +36,7 @@ test "a second wrong theory of the very last bill gets its verdict" {
   tab = open_tab("/?bill=9223372036854775806")
   perform(tab)
   tab.click("Think again")
+  arrange(tab, ["Owl"])
   perform(tab)
   expect tab.is_visible("Not the same shirt")
 }
