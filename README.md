@@ -33,6 +33,19 @@ It's written in Stet, whose pages are experimental. It has only been tried in Ch
 - The glass names the poses that iron and crease a panel whenever they're done. Those words are the same whatever is on the cloth, so they give away no order.
 - In a window of 1366x650 or larger, the man, the glass, both buttons and all the cards' words show together, on every bill. The memo, statements and notes scroll within their sheet, which says when there's more.
 
+The worksheet:
+
+- Until a bill is settled, the worksheet tells nothing about the answer unless the clerk is asked. A wrong mark looks just like a right one, and the price of a step reads the same whatever the step would be.
+- Placing a pose clears its square, and crosses out the rest of its row and column. A pin replaces its reverse and crosses out nothing, and the clerk ignores it.
+- As the cards lie, a lifted one included, each pin that they break and each card on a crossed-out square is flagged in words. That's free, and stops nothing.
+- Undo takes back this tab's changes one at a time, until the bill is left or reloaded. It leaves alone a square or a pair of poses that another tab has changed since. A press that changes nothing isn't a change.
+- Each bill's worksheet is saved as its notes are, under a key of its own that no earlier release touches. Changes to different squares or pins in two tabs are both kept.
+- The clerk's step is a mistake if a true square is crossed out, "finished" if only the true squares are open, and otherwise one clue or one piece of bookkeeping, with every open square that it rules out. He never rules out a true square or cites a covered panel, and accepting his steps from any grid ends at the right order.
+- He prefers a step that has been heard, and then the one that rules out most. A tie goes to the first in the order of the panels, the statements, the rows and the columns. The step and its rings go when the grid changes.
+- Each mistake, each clue, bookkeeping as a whole and "finished" count once each. A clue is paid for once, at either button. A step isn't a remark on the theory, so it doesn't change the remark that's on show.
+- A settled bill has a report, of the largest step each time from a blank grid. Reading it changes nothing.
+- At 1366x650 or larger, the whole grid and a step show beside the man, the glass, the buttons and the cards, and the statements and the pins are one press away. In a narrow window, one tap goes to the man, the glass, the statements, the worksheet or the cards.
+
 ## Limits
 
 - The tour may repeat a shirt, as bill 50 does bill 12's. No bill is dealt afresh.
