@@ -3,7 +3,11 @@
 import ./links { Link, is_order_of }
 import ./poses { Pose }
 
-type Grid { struck: Set<(Pose, Int)> = Set() }
+// A pose and a place, where the first place is 0.
+pub type Square = (Pose, Int)
+
+// The worksheet saves one of these.
+pub data Grid { struck: Set<Square> = Set() }
 
 // The order that the links lead to, or none if reasoning stops short of one.
 pub fn deduce(poses: [Pose], links: [Link]) -> List<Pose>? {
@@ -36,13 +40,12 @@ fn strike_all(poses: [Pose], links: [Link]) -> Grid {
     decreases grid.open_among(squares(poses))
 
     grid.struck.add(square)
-    proof squares_are_all_there(poses, square.0, square.1)
   }
 
   grid
 }
 
-fn Grid.next_to_strike(self, poses: [Pose], links: [Link]) -> (Pose, Int)? {
+fn Grid.next_to_strike(self, poses: [Pose], links: [Link]) -> Square? {
   claim if result is some((pose, place)) {
     poses.has(pose) and 0 <= place < poses.size and @is_open(pose, place)
   }
@@ -82,34 +85,36 @@ fn Grid.strands(self, link: Link, pose: Pose, place: Size, places: Size) -> Bool
   }
 }
 
-fn Grid.is_only_place(self, pose: Pose, place: Int, places: Size) -> Bool {
+pub fn Grid.is_only_place(self, pose: Pose, place: Int, places: Size) -> Bool {
   every other in 0..places { other == place or not @is_open(pose, other) }
 }
 
-fn Grid.is_only_pose(self, pose: Pose, place: Int, poses: [Pose]) -> Bool {
+pub fn Grid.is_only_pose(self, pose: Pose, place: Int, poses: [Pose]) -> Bool {
   poses.all(other => other == pose or not @is_open(other, place))
 }
 
-fn Grid.is_open(self, pose: Pose, place: Int) -> Bool { not @struck.has((pose, place)) }
+pub fn Grid.is_open(self, pose: Pose, place: Int) -> Bool { not @struck.has((pose, place)) }
 
 spec fn Grid.spares(self, order: [Pose]) -> Bool {
   every place in 0..order.size { @is_open(order[place], place) }
 }
 
-// The rest shows that the striking ends, because the grid runs out of open squares.
-spec fn squares(poses: [Pose]) -> [(Pose, Int)] { poses.flat_map(pose => row(pose, poses.size)) }
+// Row by row.
+pub fn squares(poses: [Pose]) -> List<Square> {
+  claim every square: Square {
+    result.has(square) == (poses.has(square.0) and 0 <= square.1 < poses.size)
+  }
 
-spec fn row(pose: Pose, places: Size) -> [(Pose, Int)] {
-  range_list(0, places).map(place => (pose, place))
+  poses.flat_map(pose => row(pose, poses.size))
 }
 
-proof fn squares_are_all_there(poses: [Pose], pose: Pose, place: Int) {
-  require poses.has(pose) and 0 <= place < poses.size
-  claim squares(poses).has((pose, place))
+fn row(pose: Pose, places: Size) -> List<Square> {
+  claim every place in 0..places { result.has((pose, place)) }
 
-  prove row(pose, poses.size)[place] == (pose, place)
+  List.filled_by(places, place => (pose, Int(place)))
 }
 
-spec fn Grid.open_among(self, among: [(Pose, Int)]) -> Int {
+// The striking ends, because the grid runs out of open squares.
+spec fn Grid.open_among(self, among: [Square]) -> Int {
   among.count(square => not @struck.has(square))
 }
