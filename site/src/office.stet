@@ -1,8 +1,9 @@
-// The ledger, as it's kept in the browser.
+// The ledger and the worksheets, as they're kept in the browser.
 import storage
 import ./rules/clues { Remarks }
 import ./rules/ledger { Entry, Ledger }
 import ./rules/poses { Pose }
+import ./rules/worksheet { Change, Revision, Worksheet }
 
 const ledger_key = "self-ironing-ledger"
 
@@ -37,4 +38,30 @@ fn enter(bill: Int, entry: Entry) {
   })
 
   if entry is :performance(_, _) | :question(_) { @spare.set(@saved.value.unsettled()) }
+}
+
+// One bill's worksheet, with this tab's changes to it. It isn't in the ledger, since a tab on an
+// earlier release would drop it from there.
+pub helper workings(bill: Int, poses: [Pose]) {
+  var revisions = List<Revision>()
+
+  live slot = storage.slot("self-ironing-worksheet-{bill}", Worksheet {}, area: :unsent)
+  pub live sheet = @slot.value
+  pub live can_undo = not @revisions.is_empty()
+
+  pub fn make(change: Change) {
+    rows = copy poses
+    revision = @slot.change(it => {
+      before = copy it
+      it.make(change, rows)
+      Revision { before, after: it }
+    })
+
+    if revision.after != revision.before { @revisions.push(revision) }
+  }
+
+  pub fn undo() {
+    revision = @revisions.pop() else return
+    @slot.change(it => it.take_back(revision))
+  }
 }

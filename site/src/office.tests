@@ -177,3 +177,32 @@ test "a ledger that can't be read is set aside, with the help that it had paid f
   expect saved_dockets(tab)
     == [Docket { bill: 1, jottings: "?", hints: 1, remarks: [first_remark] }]
 }
+
+const worksheet_key = "self-ironing-worksheet-1"
+
+test "a worksheet outlasts a browser that's killed, and a save in a tab of an earlier release" {
+  tab = helpers.open_worksheet(1)
+  helpers.cross(tab, ["Teapot 3"])
+  tab.click("Ask the clerk")
+  save_as_earlier_release(tab)
+  crash(tab)
+  tab.click("Worksheet")
+  expect helpers.crosses(tab) == ["Teapot 3"]
+}
+
+test "a tab that missed a cross keeps it, through a change of its own and that change's undoing" {
+  tab = helpers.open_worksheet(1)
+  tab.store(:unsent, worksheet_key, `{"grid":{"struck":[["archer",0]]}}`, is_heard: false)
+  helpers.place(tab, "Flamingo 1")
+  expect helpers.crosses(tab) == ["Archer 1", "Flamingo 2", "Flamingo 3", "Teapot 1"]
+  tab.click("Undo")
+  expect helpers.crosses(tab) == ["Archer 1"]
+}
+
+test "the worksheet still works if nothing can be saved" {
+  tab = helpers.open_worksheet(1)
+  tab.set_storage_full(true)
+  helpers.cross(tab, ["Teapot 3", "Archer 1", "Archer 2"])
+  tab.click("Undo")
+  expect helpers.crosses(tab) == ["Archer 1", "Teapot 3"]
+}

@@ -3,14 +3,17 @@ import icons { Icon }
 import ../office
 import ../rules/bills { Bill, BillNumber }
 import ../rules/poses { Pose }
+import ./desk { Desk, Leaf }
 import ./inspection { Claimant, Gaze, Glass }
 import ./papers { Papers }
 import ./parts { Rosette }
 import ./performance { Performance }
 import ./theory { Cards }
+import ./worksheet { WorksheetPage }
 
 pub view Assessment(number: BillNumber, bill: Bill) {
   var gaze = Gaze()
+  var leaf = Leaf.papers
 
   // This is a copy, so that another tab can't change a theory while he's performing it.
   var on_stage: List<Pose>? = none
@@ -18,6 +21,7 @@ pub view Assessment(number: BillNumber, bill: Bill) {
   live docket = office.ledger.docket(number)
   live theory = @docket.theory_for(bill.case)
   live remark = @docket.remark_on_show(bill.case)
+  live workings = office.workings(number, bill.case.poses)
 
   fn ask_clerk() {
     office.note_question(number, bill.case.remarks_on(@theory))
@@ -42,9 +46,18 @@ pub view Assessment(number: BillNumber, bill: Bill) {
     />
   } else {
     <main class="assessment">
-      <Papers bill={bill} jottings={@docket.jottings} on.jot={office.jot(number, value)}/>
-      <Claimant case={bill.case} gaze={edit @gaze}/>
-      <Glass case={bill.case} gaze={edit @gaze}/>
+      <Desk case={bill.case} leaf={edit @leaf}>
+        view papers() {
+          <Papers bill={bill} jottings={@docket.jottings} on.jot={office.jot(number, value)}/>
+        }
+        view evidence() {
+          <Claimant case={bill.case} gaze={edit @gaze}/>
+          <Glass case={bill.case} gaze={edit @gaze}/>
+        }
+        view worksheet() {
+          <WorksheetPage poses={bill.case.poses} workings={@workings}/>
+        }
+      </Desk>
       <section class="sheet theory">
         <header>
           <h2>"Your theory"</h2>

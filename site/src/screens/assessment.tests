@@ -29,7 +29,7 @@ test "the clerk shows a flaw, is paid once for it, and is quiet when it's mended
   tab.click("Ask the clerk")
   tab.click("Ask the clerk")
   expect tab.has_text(css(".clerk"), "So the Flamingo came before the Archer.")
-  expect tab.texts(css("[aria-selected=true]")) == ["left cuff"]
+  expect tab.texts(css(".glass [aria-selected=true]")) == ["left cuff"]
 
   arrange(tab, ["Flamingo", "Teapot"])
   expect tab.count(css(".clerk")) == 0

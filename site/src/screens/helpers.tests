@@ -39,3 +39,34 @@ pub fn open_with_docket(docket: Docket) -> BrowserTab {
   tab.store(:unsent, "self-ironing-ledger", json.encode(Ledger { dockets: [docket] }))
   tab
 }
+
+pub fn open_worksheet(bill: Int) -> BrowserTab {
+  tab = open_tab("/?bill={bill}")
+  tab.click("Worksheet")
+  tab
+}
+
+// The names of the squares, such as "Owl 2", that are said to be in this state.
+pub fn squares_that_are(tab: BrowserTab, state: Str, inside: Str = ".worksheet") -> List<Text> {
+  tab.texts(css("{inside} .square"))
+    .filter(label => label.contains(state))
+    .map(label => "{label.cut(',').0}")
+}
+
+pub fn crosses(tab: BrowserTab) -> List<Text> { squares_that_are(tab, "crossed out") }
+
+pub fn square_named(tab: BrowserTab, name: Str) -> Text {
+  tab.texts(css(".worksheet .square")).first_where(label => label.cut(',').0 == name)
+    else panic("there's no such square")
+}
+
+// Crosses out each of the squares, or clears one that's crossed out already.
+pub fn cross(tab: BrowserTab, names: [Str]) {
+  for name in names { tab.click(square_named(tab, name)) }
+}
+
+pub fn place(tab: BrowserTab, name: Str) {
+  tab.click("Place")
+  tab.click(square_named(tab, name))
+  tab.click("Cross out")
+}

@@ -22,10 +22,10 @@ figcaption { margin-top: 0.25rem; color: var(--faded-ink); font-size: 0.88rem; t
 
 /* On a laptop, the poses go beside the cloth, and the button keeps off his feet. */
 @media (min-width: 80rem) and (max-height: 54rem) {
-  :global(.claimant) .turn { width: 7rem; height: auto; padding: 0.15rem 0.4rem; line-height: 1.1; white-space: normal; }
+  :global(.claimant) .turn { bottom: 0.35rem; left: 0.35rem; width: 6.1rem; height: auto; gap: 0.2rem; padding: 0.15rem 0.25rem; font-size: 0.76rem; line-height: 1.1; white-space: normal; }
   .glass :global(.panel-tabs) { display: grid; grid-template-columns: repeat(5, auto); }
   .glass { gap: 0.35rem; padding-block: 0.5rem; }
-  .close-up { display: grid; grid-template: auto 1fr auto / minmax(0, 1fr) 15rem; gap: 0.35rem 0.7rem; }
+  .close-up { display: grid; grid-template: auto 1fr auto / minmax(0, 1fr) 12rem; gap: 0.35rem 0.7rem; }
   .close-up :global(.swatch) { grid-row: 1 / 3; height: 100%; min-height: 8rem; contain: size; }
   dl { grid-template-columns: 1fr; }
   .scorch-chart { grid-column: 1 / -1; }

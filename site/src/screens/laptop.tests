@@ -84,7 +84,7 @@ test "each statement and the notes can be reached, by the wheel or the keys, and
   tab.resize(1366, 650)
   tab.set_reduced_motion(true)
   uses_keys = each(false, true)
-  tab.focus("Programme")
+  tab.focus("Statements")
   if uses_keys { tab.press("tab") }
 
   parts = css(".testimony, textarea")

@@ -44,6 +44,14 @@ textarea {
   }
 }
 
+/* On a laptop, it's written smaller, so that three statements show at once. */
+@media (min-width: 80rem) and (max-height: 54rem) {
+  .papers { gap: 0.3rem; padding-top: 0.5rem; }
+  .papers > p { font-size: 0.94rem; line-height: 1.2; }
+  .ruled { padding-top: 0.35rem; }
+  .testimony :global(.cameo) { width: 2.4rem; }
+}
+
 /* Where the browser can tell, it's said in words too. The label takes up no room. */
 @container scroll-state(scrollable: bottom) {
   .papers::after {

@@ -136,7 +136,7 @@ fn expect_man_painted(tab: BrowserTab, legend: Legend, man: Str, panel: Str) {
 // These bills have all ten poses between them, and the darkest scorch and the palest. The last two
 // are on a small laptop, and on a phone that's tall enough to need no scrolling.
 fn open_each_sample() -> BrowserTab {
-  (bill, width, height) = each((5, 1280, 800), (12, 1280, 800), (12, 1366, 650), (4, 360, 2400))
+  (bill, width, height) = each((5, 1280, 800), (12, 1280, 800), (12, 1366, 650), (4, 360, 3200))
   tab = open_tab("/?bill={bill}")
   tab.resize(width, height, pixel_ratio)
   tab
@@ -147,7 +147,7 @@ test "each mark of the evidence can be seen, in the color of its card or its sha
   set_time_limit(120s)
   tab = open_each_sample()
   legend = read_legend(tab)
-  for panel in tab.texts(css("[role=tab]")) {
+  for panel in tab.texts(css(".glass [role=tab]")) {
     tab.click(panel)
     photograph(tab, "evidence")
     expect_swatch_painted(tab, legend, ".glass .swatch", panel)

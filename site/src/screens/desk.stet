@@ -1,0 +1,52 @@
+// Lays out the paperwork around the evidence, to suit the window.
+import widgets/tabs
+import ../rules/case { Case }
+
+// In a wide window these share a column, and one of them is on top.
+pub type Leaf = papers | worksheet
+
+fn Leaf.label(self, case: Case) -> Str {
+  match self {
+    :papers => if case.statements.is_empty() { "Memo" } else { "Statements" }
+    :worksheet => "Worksheet"
+  }
+}
+
+// The style sheets change the layout at the same width.
+fn has_three_columns() -> Bool { not Window.matches_media("(max-width: 62rem)") }
+
+pub view Desk(case: Case, edit leaf: Leaf, papers: view(), evidence: view(), worksheet: view()) {
+  var is_wide = has_three_columns()
+
+  task follow_the_window {
+    loop {
+      await Window.wait_for(["resize"])
+      @is_wide = has_three_columns()
+    }
+  }
+
+  if @is_wide {
+    <div class="file">
+      <tabs.Tabs
+        id="leaves"
+        class="leaves"
+        aria-label="Your paperwork"
+        items={Leaf.all}
+        selected={@leaf}
+        on.select={@leaf = value}
+      >
+        view label(tab) { {tab.label(case)} }
+      </tabs.Tabs>
+      <tabs.Panel id="leaves" class="leaf" tabindex="-1">
+        match @leaf {
+          :papers => papers()
+          :worksheet => worksheet()
+        }
+      </tabs.Panel>
+    </div>
+  } else {
+    papers()
+  }
+  evidence()
+  if not @is_wide { worksheet() }
+}

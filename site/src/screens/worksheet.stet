@@ -1,0 +1,44 @@
+// The sheet on which the assessor works a bill out.
+import icons { Icon }
+import ../office
+import ../rules/poses { Pose }
+import ../rules/reasoning { Square }
+import ./grid { PencilGrid }
+
+pub view WorksheetPage(poses: [Pose], workings: office.workings) {
+  var is_placing = false
+
+  live grid = workings.sheet.grid
+
+  fn press(square: Square) {
+    if @is_placing {
+      workings.make(:place(square))
+    } else if @grid.struck.has(square) {
+      workings.make(:clear(square))
+    } else {
+      workings.make(:cross_out([square]))
+    }
+  }
+
+  <section class="sheet worksheet" aria-label="Your worksheet">
+    <header>
+      <h2>"Your worksheet"</h2>
+      <div class="tools" role="group" aria-label="What a press on a square does">
+        <button aria-pressed={not @is_placing} on.click={@is_placing = false}>
+          <Icon name={icons.x}/>"Cross out"
+        </button>
+        <button aria-pressed={@is_placing} on.click={@is_placing = true}>
+          <Icon name={icons.diamond}/>"Place"
+        </button>
+      </div>
+      // A button that's really disabled would drop the focus.
+      <button aria-disabled={not workings.can_undo} on.click={workings.undo()}>
+        <Icon name={icons.undo_2}/>"Undo"
+      </button>
+      <button on.click={workings.make(:wipe)}><Icon name={icons.eraser}/>"Wipe"</button>
+    </header>
+    <div class="figuring">
+      <PencilGrid poses={poses} grid={@grid} on.press={press(value)}/>
+    </div>
+  </section>
+}
