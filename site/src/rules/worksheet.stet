@@ -1,5 +1,6 @@
 // The assessor's own workings on a bill. Nothing here knows the answer.
 import json { Json }
+import ./links { Link }
 import ./poses { Pose }
 import ./reasoning { Grid, Square, squares }
 
@@ -8,11 +9,24 @@ pub data Pin { first: Pose, second: Pose }
 
 pub fn Pin.words(self) -> Text { "{@first.title} before {@second.title}" }
 
+pub fn Pin.is_broken_by(self, order: [Pose]) -> Bool {
+  claim if order.find(@first) is some(first) and order.find(@second) is some(second) {
+    result == (second <= first)
+  }
+
+  not Link { first: @first, relation: :before, second: @second }.holds_in(order)
+}
+
 fn Pin.reversed(self) -> Pin { Pin { first: @second, second: @first } }
 
 pub data Worksheet { grid: Grid = Grid {}, pins: Set<Pin> = Set() }
 
 Worksheet is Json
+
+// In the order of the poses, so that a pin that's put back goes where it was.
+pub fn Worksheet.pins_among(self, poses: [Pose]) -> List<Pin> {
+  poses.flat_map(first => poses.map(second => Pin { first, second })).filter(pin => @pins.has(pin))
+}
 
 pub type Change =
   | cross_out(List<Square>)

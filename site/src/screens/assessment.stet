@@ -18,10 +18,14 @@ pub view Assessment(number: BillNumber, bill: Bill) {
   // This is a copy, so that another tab can't change a theory while he's performing it.
   var on_stage: List<Pose>? = none
 
+  var carried: List<Pose>? = none
+
   live docket = office.ledger.docket(number)
   live theory = @docket.theory_for(bill.case)
   live remark = @docket.remark_on_show(bill.case)
   live workings = office.workings(number, bill.case.poses)
+  live order: List<Pose> = @carried else @theory
+  live broken_pins = @workings.sheet.pins_among(bill.case.poses).count(pin => pin.is_broken_by(@order))
 
   fn ask_clerk() {
     office.note_question(number, bill.case.remarks_on(@theory))
@@ -34,10 +38,10 @@ pub view Assessment(number: BillNumber, bill: Bill) {
     office.note_performance(number, @theory, bill.case.differences(@theory).is_empty())
   }
 
-  if @on_stage is some(order) {
+  if @on_stage is some(performed) {
     <Performance
       case={bill.case}
-      theory={order}
+      theory={performed}
       docket={@docket}
       on.leave={
         @on_stage = none
@@ -46,7 +50,7 @@ pub view Assessment(number: BillNumber, bill: Bill) {
     />
   } else {
     <main class="assessment">
-      <Desk case={bill.case} leaf={edit @leaf}>
+      <Desk case={bill.case} leaf={edit @leaf} broken_pins={@broken_pins}>
         view papers() {
           <Papers bill={bill} jottings={@docket.jottings} on.jot={office.jot(number, value)}/>
         }
@@ -54,8 +58,8 @@ pub view Assessment(number: BillNumber, bill: Bill) {
           <Claimant case={bill.case} gaze={edit @gaze}/>
           <Glass case={bill.case} gaze={edit @gaze}/>
         }
-        view worksheet() {
-          <WorksheetPage poses={bill.case.poses} workings={@workings}/>
+        view worksheet(leaves) {
+          <WorksheetPage poses={bill.case.poses} order={@order} workings={@workings} leaves={leaves}/>
         }
       </Desk>
       <section class="sheet theory">
@@ -70,7 +74,7 @@ pub view Assessment(number: BillNumber, bill: Bill) {
             <Icon name={icons.play}/>"Have him perform it"
           </button>
         </header>
-        <Cards theory={@theory} inspected={@gaze.panel} on.arrange={office.arrange(number, value)}/>
+        <Cards theory={@theory} inspected={@gaze.panel} grid={@workings.sheet.grid} carried={edit @carried} on.arrange={office.arrange(number, value)}/>
       </section>
     </main>
   }

@@ -70,3 +70,16 @@ pub fn place(tab: BrowserTab, name: Str) {
   tab.click(square_named(tab, name))
   tab.click("Cross out")
 }
+
+// These two leave the pins on top.
+pub fn pin(tab: BrowserTab, first: Str, second: Str) {
+  tab.click(css(".leaves [role=tab]:last-child"))
+  tab.type("The earlier pose", first)
+  tab.type("The later pose", second)
+  tab.click("Pin it")
+}
+
+pub fn pins(tab: BrowserTab) -> List<Text> {
+  tab.click(css(".leaves [role=tab]:last-child"))
+  tab.texts(css(".finding"))
+}

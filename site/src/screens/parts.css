@@ -9,6 +9,9 @@
   rotate: 45deg;
 }
 
+.warning { display: inline-flex; align-items: center; gap: 0.25em; padding: 0 0.35em; border-radius: 2px; background: var(--red); color: var(--linen); font: bold 0.7rem / 1.05rem var(--slab); white-space: nowrap; }
+.warning :global(svg) { width: 1.1em; height: 1.1em; }
+
 .stage { container-type: inline-size; position: relative; overflow: hidden; border: 2px solid var(--ink); box-shadow: var(--shadow); }
 .stage > :global(svg) { position: absolute; inset: 0; }
 

@@ -1,10 +1,16 @@
 // Small pieces that several screens use.
+import icons { Icon }
 import ../art/inks { chalk }
 import ../rules/ledger { Seal }
 import ../rules/poses { Pose }
 
 pub view PoseName(pose: Pose) {
   <span class="pose-name"><i style.background-color={chalk(pose)}></i>{pose.title}</span>
+}
+
+// Says that the cards go against the worksheet.
+pub view Warning(children: view()) {
+  <strong class="warning"><Icon name={icons.triangle_alert}/>children()</strong>
 }
 
 // A frame for the ring, with something that he says. Its children may be placed in its corners.

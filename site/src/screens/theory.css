@@ -18,6 +18,10 @@ p { margin: 0; }
 em { color: var(--faded-ink); }
 .inspected { background: #cfe0ff; box-shadow: 0 0 0 1px #cfe0ff; }
 
+/* It's stamped across his feet, so that the card keeps its size and its words. */
+.pose-card :global(.warning) { position: absolute; translate: 0 -1.2rem; rotate: -3deg; }
+.pose-card:has(:global(.warning)) { outline: 2px dashed var(--red); }
+
 .place {
   position: absolute;
   top: 0.25rem;

@@ -5,11 +5,14 @@ import ../art/contortions { contortion }
 import ../art/inks { chalk }
 import ../art/man { Costume, Man }
 import ../rules/poses { Panel, Pose, trapeze }
+import ../rules/reasoning { Grid }
 import ../rules/shirt { Shirt, draught }
+import ./parts { Warning }
 
 // Each card highlights the `inspected` panel, if it names it. A click on a button that's marked
 // `data-puts-down` puts a lifted card down where it's shown, before that button's handler runs.
-pub view Cards(theory: [Pose], inspected: Panel, on.arrange: List<Pose>) {
+// While a card is being carried, `carried` is the order that shows.
+pub view Cards(theory: [Pose], inspected: Panel, grid: Grid, edit carried: List<Pose>?, on.arrange: List<Pose>) {
   // extra/sortable has no call that lets go of a card, so a new key replaces the row.
   var times_put_down = 0
 
@@ -17,6 +20,8 @@ pub view Cards(theory: [Pose], inspected: Panel, on.arrange: List<Pose>) {
     key={@times_put_down}
     theory={theory}
     inspected={inspected}
+    grid={grid}
+    carried={edit @carried}
     on.arrange={on.arrange(value)}
     on.put_down={
       on.arrange(value)
@@ -25,7 +30,7 @@ pub view Cards(theory: [Pose], inspected: Panel, on.arrange: List<Pose>) {
   />
 }
 
-view Row(theory: List<Pose>, inspected: Panel, on.arrange: List<Pose>, on.put_down: List<Pose>) {
+view Row(theory: List<Pose>, inspected: Panel, grid: Grid, edit carried: List<Pose>?, on.arrange: List<Pose>, on.put_down: List<Pose>) {
   live board = sortable.board(
     [theory],
     pose => pose,
@@ -34,7 +39,14 @@ view Row(theory: List<Pose>, inspected: Panel, on.arrange: List<Pose>, on.put_do
     on.move: on.arrange(moved(theory, value)),
   )
 
-  live shown: List<Pose> = if @board.planned is some(move) { moved(theory, move) } else { theory }
+  live planned = @board.planned.map(move => moved(theory, move))
+  live shown: List<Pose> = @planned else theory
+
+  task tell_what_is_carried {
+    restart on @planned
+
+    @carried = @planned
+  }
 
   // extra/sortable abandons a move at a click elsewhere, before the button hears it. This listens
   // on the window, to hear it sooner.
@@ -52,7 +64,8 @@ view Row(theory: List<Pose>, inspected: Panel, on.arrange: List<Pose>, on.put_do
     on.mount={window.on_click(click => hear_click(click.target?.as<Element>()), capture: true)}
   >
     view row(pose) {
-      <Card pose={pose} place={@shown.find(pose) else 0} inspected={inspected}/>
+      place = @shown.find(pose) else 0
+      <Card pose={pose} place={place} inspected={inspected} is_crossed_out={not grid.is_open(pose, place)}/>
     }
   </sortable.Column>
 }
@@ -62,11 +75,12 @@ fn moved(take theory: List<Pose>, move: Move<Pose>) -> List<Pose> {
   theory
 }
 
-pub view Card(pose: Pose, place: Int, inspected: Panel? = none) {
+pub view Card(pose: Pose, place: Int, inspected: Panel? = none, is_crossed_out: Bool = false) {
   <div class="pose-card" style.border-top-color={chalk(pose)}>
     <span class="place">"{place + 1}"</span>
     <Plate pose={pose}/>
     <div>
+      if is_crossed_out { <Warning>"Crossed out"</Warning> }
       <h3>{pose.title}</h3>
       <Effects pose={pose} inspected={inspected}/>
     </div>

@@ -12,6 +12,7 @@ header button { height: 2rem; min-height: 0; padding: 0 0.45rem; gap: 0.25rem; f
 /* Beside the man, the tab above the sheet names it. */
 @media (width > 62rem) {
   .worksheet { --square-height: clamp(1.6rem, 4.2vh, 2.3rem); gap: 0.4rem; padding: 0.45rem 0.6rem; }
-  h2 { display: none; }
+  h2 { flex-basis: 0; }
+  h2:has(+ .tools) { display: none; }
   header button { height: 1.75rem; }
 }

@@ -3,9 +3,12 @@ import icons { Icon }
 import ../office
 import ../rules/poses { Pose }
 import ../rules/reasoning { Square }
+import ./desk { Leaf }
 import ./grid { PencilGrid }
+import ./pins { Pinboard }
 
-pub view WorksheetPage(poses: [Pose], workings: office.workings) {
+// `order` is how the cards lie.
+pub view WorksheetPage(poses: [Pose], order: [Pose], workings: office.workings, leaves: [Leaf]) {
   var is_placing = false
 
   live grid = workings.sheet.grid
@@ -23,22 +26,31 @@ pub view WorksheetPage(poses: [Pose], workings: office.workings) {
   <section class="sheet worksheet" aria-label="Your worksheet">
     <header>
       <h2>"Your worksheet"</h2>
-      <div class="tools" role="group" aria-label="What a press on a square does">
-        <button aria-pressed={not @is_placing} on.click={@is_placing = false}>
-          <Icon name={icons.x}/>"Cross out"
-        </button>
-        <button aria-pressed={@is_placing} on.click={@is_placing = true}>
-          <Icon name={icons.diamond}/>"Place"
-        </button>
-      </div>
+      if leaves.has(:worksheet) { <Tools is_placing={edit @is_placing}/> }
       // A button that's really disabled would drop the focus.
       <button aria-disabled={not workings.can_undo} on.click={workings.undo()}>
         <Icon name={icons.undo_2}/>"Undo"
       </button>
       <button on.click={workings.make(:wipe)}><Icon name={icons.eraser}/>"Wipe"</button>
     </header>
-    <div class="figuring">
-      <PencilGrid poses={poses} grid={@grid} on.press={press(value)}/>
-    </div>
+    if leaves.has(:worksheet) {
+      <div class="figuring">
+        <PencilGrid poses={poses} grid={@grid} on.press={press(value)}/>
+      </div>
+    }
+    if leaves.has(:pins) {
+      <Pinboard poses={poses} pins={workings.sheet.pins_among(poses)} order={order} on.change={workings.make(value)}/>
+    }
   </section>
+}
+
+view Tools(edit is_placing: Bool) {
+  <div class="tools" role="group" aria-label="What a press on a square does">
+    <button aria-pressed={not @is_placing} on.click={@is_placing = false}>
+      <Icon name={icons.x}/>"Cross out"
+    </button>
+    <button aria-pressed={@is_placing} on.click={@is_placing = true}>
+      <Icon name={icons.diamond}/>"Place"
+    </button>
+  </div>
 }
