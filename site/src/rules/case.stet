@@ -4,8 +4,9 @@ import ./clues { Clue, Remark, Remarks }
 import ./findings { Finding, examine, findings_are_true }
 import ./links { Link, is_order_of }
 import ./poses { Panel, Pose, trapeze }
-import ./reasoning { deduce }
+import ./reasoning { Grid, Square, deduce, squares }
 import ./shirt { Shirt, cloth_after, draught }
+import ./steps { Step, Steps, rulings }
 import ./testimony { Statement }
 
 // With any more, the iron could cool past the palest shade that can be drawn.
@@ -196,4 +197,15 @@ pub fn Case.remarks_on(self, theory: [Pose]) -> Remarks {
 pub proof fn an_objection_still_applies(case: Case, clue: Clue, theory: [Pose], later: [Pose]) {
   require case.remarks_on(theory).has(:objection(clue))
   claim case.remarks_on(later).has(:objection(clue)) == not clue.link(case.poses).holds_in(later)
+}
+
+fn Case.is_true(self, square: Square) -> Bool { @truth.get(square.1) == square.0 }
+
+// Every step that the clerk could show on this grid. While there's a mistake, he shows no other kind.
+pub fn Case.steps_from(self, grid: Grid) -> Steps {
+  mistakes = squares(@poses).filter(square => @is_true(square) and grid.struck.has(square))
+  if not mistakes.is_empty() { return mistakes.map(square => Step.mistake(square)) }
+
+  steps = rulings(grid, @poses, clues_shown(@truth, @poses, @has_waistcoat, @statements))
+  if steps.is_empty() { [:finished] } else { steps }
 }

@@ -14,7 +14,7 @@ pub fn Clue.link(self, poses: [Pose]) -> Link {
   }
 }
 
-fn Clue.explanation(self, poses: [Pose]) -> Text {
+pub fn Clue.explanation(self, poses: [Pose]) -> Text {
   match self {
     :seen(finding) => explain(finding, poses)
     :heard(statement) => "{statement.witness.title} was quite clear. {statement.meaning()}"
