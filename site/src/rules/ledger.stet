@@ -4,6 +4,7 @@ import ./case { Case }
 import ./clues { Remark, Remarks }
 import ./links { is_order_of }
 import ./poses { Pose }
+import ./steps { Lesson, Step, Steps, largest, lesson_of }
 
 pub data Docket {
   bill: Int,
@@ -17,6 +18,11 @@ pub data Docket {
   wrong_orders: List<List<Pose>> = [],
   // The one that was heard most recently is last.
   remarks: List<Remark> = [],
+  // A step's clue goes among the remarks, so that it's paid for once. This many of the last ones
+  // came that way, since he was last asked about a theory.
+  clues_taught_since: Size = 0,
+  // What the other steps were about. The last release couldn't read a new kind of remark.
+  lessons: List<Lesson> = [],
 }
 
 pub data Ledger { dockets: List<Docket> = [] }
@@ -33,6 +39,7 @@ pub fn Ledger.docket(self, bill: Int) -> Docket {
       and result.hints == 0
       and result.wrong_orders.is_empty()
       and result.remarks.is_empty()
+      and result.lessons.is_empty()
   }
 
   @dockets.first_where(docket => docket.bill == bill) else Docket { bill }
@@ -44,6 +51,8 @@ pub type Entry =
   | performance(order: List<Pose>, is_right: Bool)
   // The clerk is asked about a theory, and chooses from the remarks that apply to it.
   | question(applying: Remarks)
+  // He's asked about a grid, and chooses from the steps that apply to it.
+  | step(applying: Steps)
 
 pub fn Ledger.enter(edit self, bill: Int, entry: Entry) {
   spec before = old @docket(bill)
@@ -67,12 +76,16 @@ pub fn Ledger.enter(edit self, bill: Int, entry: Entry) {
         or (is_new_mistake and entry == :performance(order, false)))
   }
 
-  // So is each remark.
-  claim if entry is :question(applying) {
-    is_fair_answer(before, @docket(bill), applying)
-  } else {
-    @docket(bill).remarks == before.remarks and @docket(bill).hints == before.hints
+  // So is each remark, and each step.
+  claim match entry {
+    :question(applying) => is_fair_answer(before, @docket(bill), applying)
+    :step(applying) => is_fair_lesson(before, @docket(bill), lesson_of(before.step_among(applying)))
+    else => @docket(bill).remarks == before.remarks and @docket(bill).hints == before.hints
   }
+
+  claim entry is :step(_) or @docket(bill).lessons == before.lessons
+  claim @docket(bill).last_answer()
+    == if entry is :question(_) { @docket(bill).remarks.last() } else { before.last_answer() }
 
   var docket = @docket(bill)
   match entry {
@@ -80,6 +93,7 @@ pub fn Ledger.enter(edit self, bill: Int, entry: Entry) {
     :jottings(jottings) => docket.jottings = jottings
     :performance(order, is_right) => docket.note_performance(order, is_right)
     :question(applying) => docket.note_question(applying)
+    :step(applying) => docket.note_lesson(lesson_of(docket.step_among(applying)))
   }
 
   @file(docket)
@@ -94,6 +108,19 @@ spec fn is_fair_answer(before: Docket, after: Docket, applying: [Remark]) -> Boo
     and after.hints == before.hints + if is_new and not before.is_settled { 1 } else { 0 }
     and every remark: Remark {
       after.remarks.has(remark) == (before.remarks.has(remark) or remark == answer)
+    }
+}
+
+// Only a new lesson is counted, and a clue is then a remark that has been heard.
+spec fn is_fair_lesson(before: Docket, after: Docket, lesson: Lesson) -> Bool {
+  is_charged = not before.has_heard(lesson) and not before.is_settled
+  after.hints == before.hints + (if is_charged { 1 } else { 0 })
+    and (every other: Lesson {
+      after.has_heard(other) == (before.has_heard(other) or other == lesson)
+    })
+    and every remark: Remark {
+      after.remarks.has(remark)
+        == (before.remarks.has(remark) or (remark is :objection(clue) and lesson == :clue(clue)))
     }
 }
 
@@ -138,7 +165,13 @@ pub fn Ledger.with_seals_of(self, other: Ledger) -> Ledger {
 
     (ours, theirs) = (@docket(listed.bill), other.docket(listed.bill))
     if theirs.is_settled and not ours.is_settled {
-      joined.file(Docket { ..theirs, jottings: ours.jottings, remarks: ours.remarks })
+      joined.file(Docket {
+        ..theirs,
+        jottings: ours.jottings,
+        remarks: ours.remarks,
+        clues_taught_since: ours.clues_taught_since,
+        lessons: ours.lessons,
+      })
     }
   }
 
@@ -150,6 +183,7 @@ spec fn keeps_seals(joined: Docket, ours: Docket, theirs: Docket) -> Bool {
     joined.seal() == theirs.seal()
       and joined.jottings == ours.jottings
       and joined.remarks == ours.remarks
+      and joined.lessons == ours.lessons
   } else {
     joined == ours
   }
@@ -201,14 +235,19 @@ pub fn Docket.theory_for(self, case: Case) -> List<Pose> {
   if is_order_of(@theory, case.poses) { @theory } else { case.poses }
 }
 
-// The clerk's last remark, for as long as it applies to the theory.
+// His last remark on a theory.
+fn Docket.last_answer(self) -> Remark? {
+  @remarks.get(Int(@remarks.size) - 1 - @clues_taught_since)
+}
+
+// That remark, for as long as it applies to the theory.
 pub fn Docket.remark_on_show(self, case: Case) -> Remark? {
   claim every remark: Remark {
     (result == remark)
-      == (@remarks.last() == remark and case.remarks_on(@theory_for(case)).has(remark))
+      == (@last_answer() == remark and case.remarks_on(@theory_for(case)).has(remark))
   }
 
-  last = try @remarks.last()
+  last = try @last_answer()
   if case.remarks_on(@theory_for(case)).has(last) { last } else { none }
 }
 
@@ -230,6 +269,37 @@ fn Docket.note_question(edit self, applying: Remarks) {
   if not @is_settled and not @remarks.has(answer) { @hints += 1 }
   @remarks.retain(heard => heard != answer)
   @remarks.push(answer)
+  @clues_taught_since = 0
+}
+
+fn Docket.has_heard(self, lesson: Lesson) -> Bool {
+  if lesson is :clue(clue) { @remarks.has(:objection(clue)) } else { @lessons.has(lesson) }
+}
+
+// He prefers a step that has been heard, and then the one that rules out most.
+pub fn Docket.step_among(self, applying: Steps) -> Step {
+  claim applying.has(result)
+  claim every other in applying {
+    if @has_heard(lesson_of(other)) == @has_heard(lesson_of(result)) {
+      other.size() <= result.size()
+    } else {
+      @has_heard(lesson_of(result))
+    }
+  }
+
+  heard = applying.filter(step => @has_heard(lesson_of(step)))
+  largest(if heard.is_empty() { applying } else { heard })
+}
+
+fn Docket.note_lesson(edit self, lesson: Lesson) {
+  if @has_heard(lesson) { return }
+  if not @is_settled { @hints += 1 }
+  if lesson is :clue(clue) {
+    @remarks.push(:objection(clue))
+    @clues_taught_since += 1
+  } else {
+    @lessons.push(lesson)
+  }
 }
 
 pub table Seal | praise: Str {

@@ -16,6 +16,16 @@ pub type Step = mistake(Square) | ruling(reason: Reason, squares: List<Square>) 
 // He always has one to show.
 pub type Steps = List<Step> where it.size > 0
 
+// What a step is paid for as. The ledger saves these.
+pub type Lesson = mistake(Square) | clue(Clue) | bookkeeping | finished
+
+pub table lesson_of(step: Step) -> Lesson {
+  :mistake(square)        => :mistake(square)
+  :ruling(:clue(clue), _) => :clue(clue)
+  :ruling(_, _)           => :bookkeeping
+  :finished               => :finished
+}
+
 // Each reason that rules something out on this grid, with all that it rules out.
 pub fn rulings(grid: Grid, poses: [Pose], clues: [Clue]) -> List<Step> {
   all = squares(poses)
@@ -72,6 +82,13 @@ pub fn Step.ringed(self) -> List<Square> {
 // How many squares it rules out.
 pub fn Step.size(self) -> Int {
   if self is :ruling(_, ruled_out) { ruled_out.size } else { 0 }
+}
+
+// A tie goes to the first.
+pub fn largest(steps: Steps) -> Step {
+  claim steps.has(result) and steps.all(step => step.size() <= result.size())
+
+  steps.max_by(step => step.size()) else panic("there's always a step")
 }
 
 // What accepting it does to the worksheet.

@@ -6,12 +6,8 @@ import ./worksheet { Worksheet }
 
 fn grid_of(struck: [Square]) -> Grid { Grid { struck: Set.of(struck) } }
 
-fn largest(case: Case, struck: [Square]) -> Step {
-  case.steps_from(grid_of(struck)).max_by(step => step.size()) else panic("there's always a step")
-}
-
 test "a scorch rules out places for the trapeze too, and no two poses share a place" {
-  step = largest(bill(12).case, [])
+  step = largest(bill(12).case.steps_from(Grid {}))
   expect step is :ruling(:clue(:seen(Finding { panel: :yoke, mark: :scorch(1) })), _)
   expect step.ringed()
     == [(Pose.bat, 0), (Pose.bat, 1)] + [0, 2, 3, 4, 5, 6, 7].map(place => (Pose.scorpion, place))
@@ -19,7 +15,7 @@ test "a scorch rules out places for the trapeze too, and no two poses share a pl
 
 test "a clue rules out more once its other pose has fewer places" {
   case = bill(1).case
-  step = largest(case, [(:teapot, 2)])
+  step = largest(case.steps_from(grid_of([(:teapot, 2)])))
   expect step.ringed() == [(:flamingo, 1), (:flamingo, 2), (:teapot, 0)]
   expect step.words(case.poses)
     == "The Flamingo irons the right cuff, and yet the Teapot's crease is still there. "
