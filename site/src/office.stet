@@ -3,6 +3,7 @@ import storage
 import ./rules/clues { Remarks }
 import ./rules/ledger { Entry, Ledger }
 import ./rules/poses { Pose }
+import ./rules/steps { Steps }
 import ./rules/worksheet { Change, Revision, Worksheet }
 
 const ledger_key = "self-ironing-ledger"
@@ -28,6 +29,8 @@ pub fn note_performance(bill: Int, order: [Pose], is_right: Bool) {
 
 pub fn note_question(bill: Int, applying: Remarks) { enter(bill, :question(applying)) }
 
+pub fn note_step(bill: Int, applying: Steps) { enter(bill, :step(applying)) }
+
 // The entry goes in the newest ledger that's saved, since this tab's may be out of date.
 fn enter(bill: Int, entry: Entry) {
   @spare.read_again()
@@ -37,7 +40,7 @@ fn enter(bill: Int, entry: Entry) {
     it.enter(bill, entry)
   })
 
-  if entry is :performance(_, _) | :question(_) { @spare.set(@saved.value.unsettled()) }
+  if entry is :performance(_, _) | :question(_) | :step(_) { @spare.set(@saved.value.unsettled()) }
 }
 
 // One bill's worksheet, with this tab's changes to it. It isn't in the ledger, since a tab on an
@@ -59,6 +62,8 @@ pub helper workings(bill: Int, poses: [Pose]) {
 
     if revision.after != revision.before { @revisions.push(revision) }
   }
+
+  pub fn read_again() { @slot.read_again() }
 
   pub fn undo() {
     revision = @revisions.pop() else return

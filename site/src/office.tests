@@ -206,3 +206,18 @@ test "the worksheet still works if nothing can be saved" {
   tab.click("Undo")
   expect helpers.crosses(tab) == ["Archer 1", "Teapot 3"]
 }
+
+test "a tab that missed a cross and a step asks about the newest grid, and isn't charged again" {
+  missed = Docket { bill: 1, hints: 1, lessons: [:mistake((:teapot, 1))] }
+  tab = open_tab_that_missed(missed)
+  tab.click("Worksheet")
+  tab.store(
+    :unsent,
+    worksheet_key,
+    `{"grid":{"struck":[["archer",2],["teapot",1]]}}`,
+    is_heard: false,
+  )
+  tab.click("Show me a step")
+  expect tab.texts(css(".lesson q")) == ["Crossing out Teapot 2 was a mistake."]
+  expect saved_dockets(tab) == [missed]
+}

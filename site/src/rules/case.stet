@@ -201,7 +201,8 @@ pub proof fn an_objection_still_applies(case: Case, clue: Clue, theory: [Pose], 
 
 fn Case.is_true(self, square: Square) -> Bool { @truth.get(square.1) == square.0 }
 
-// Every step that the clerk could show on this grid. While there's a mistake, he shows no other kind.
+// Every step that the clerk could show on this grid. While there's a mistake, he shows no other
+// kind.
 pub fn Case.steps_from(self, grid: Grid) -> Steps {
   mistakes = squares(@poses).filter(square => @is_true(square) and grid.struck.has(square))
   if not mistakes.is_empty() { return mistakes.map(square => Step.mistake(square)) }

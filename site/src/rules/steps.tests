@@ -1,6 +1,5 @@
 import random
 import ./bills { bill }
-import ./case { Case }
 import ./findings { Finding }
 import ./worksheet { Worksheet }
 

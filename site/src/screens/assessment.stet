@@ -3,12 +3,15 @@ import icons { Icon }
 import ../office
 import ../rules/bills { Bill, BillNumber }
 import ../rules/poses { Pose }
+import ../rules/reasoning { Grid }
+import ../rules/steps { Step }
 import ./desk { Desk, Leaf }
 import ./inspection { Claimant, Gaze, Glass }
 import ./papers { Papers }
 import ./parts { Rosette }
 import ./performance { Performance }
 import ./theory { Cards }
+import ./tutor { Tutor }
 import ./worksheet { WorksheetPage }
 
 pub view Assessment(number: BillNumber, bill: Bill) {
@@ -20,12 +23,34 @@ pub view Assessment(number: BillNumber, bill: Bill) {
 
   var carried: List<Pose>? = none
 
+  // The clerk's last step, with the grid that it was for.
+  var taught: (Step, Grid)? = none
+
   live docket = office.ledger.docket(number)
   live theory = @docket.theory_for(bill.case)
   live remark = @docket.remark_on_show(bill.case)
   live workings = office.workings(number, bill.case.poses)
+  live grid = @workings.sheet.grid
+  live step: Step? = if @taught is some((step, grid)) and grid == @grid { step } else { none }
   live order: List<Pose> = @carried else @theory
-  live broken_pins = @workings.sheet.pins_among(bill.case.poses).count(pin => pin.is_broken_by(@order))
+  live broken_pins =
+    @workings.sheet.pins_among(bill.case.poses).count(pin => pin.is_broken_by(@order))
+
+  // Otherwise Undo would bring the rings back.
+  task forget_a_stale_step {
+    run while @taught is not none and @step is none
+
+    @taught = none
+  }
+
+  fn ask_for_step() {
+    @workings.read_again()
+    applying = bill.case.steps_from(@grid)
+    office.note_step(number, applying)
+    chosen = @docket.step_among(applying)
+    @taught = (chosen, @grid)
+    if chosen is :ruling(:clue(:seen(finding)), _) { @gaze.look_at(finding.panel) }
+  }
 
   fn ask_clerk() {
     office.note_question(number, bill.case.remarks_on(@theory))
@@ -59,7 +84,21 @@ pub view Assessment(number: BillNumber, bill: Bill) {
           <Glass case={bill.case} gaze={edit @gaze}/>
         }
         view worksheet(leaves) {
-          <WorksheetPage poses={bill.case.poses} order={@order} workings={@workings} leaves={leaves}/>
+          <WorksheetPage
+            poses={bill.case.poses}
+            order={@order}
+            workings={@workings}
+            leaves={leaves}
+            ringed={@step?.ringed() else []}
+          >
+            <Tutor
+              poses={bill.case.poses}
+              step={@step}
+              is_settled={@docket.is_settled}
+              on.ask={ask_for_step()}
+              on.accept={@workings.make(value)}
+            />
+          </WorksheetPage>
         }
       </Desk>
       <section class="sheet theory">
@@ -74,7 +113,13 @@ pub view Assessment(number: BillNumber, bill: Bill) {
             <Icon name={icons.play}/>"Have him perform it"
           </button>
         </header>
-        <Cards theory={@theory} inspected={@gaze.panel} grid={@workings.sheet.grid} carried={edit @carried} on.arrange={office.arrange(number, value)}/>
+        <Cards
+          theory={@theory}
+          inspected={@gaze.panel}
+          grid={@grid}
+          carried={edit @carried}
+          on.arrange={office.arrange(number, value)}
+        />
       </section>
     </main>
   }

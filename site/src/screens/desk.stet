@@ -18,7 +18,14 @@ fn Leaf.label(self, case: Case) -> Str {
 fn has_three_columns() -> Bool { not Window.matches_media("(max-width: 62rem)") }
 
 // `worksheet` is told which of its leaves to show.
-pub view Desk(case: Case, edit leaf: Leaf, broken_pins: Int, papers: view(), evidence: view(), worksheet: view(List<Leaf>)) {
+pub view Desk(
+  case: Case,
+  edit leaf: Leaf,
+  broken_pins: Int,
+  papers: view(),
+  evidence: view(),
+  worksheet: view(List<Leaf>),
+) {
   var is_wide = has_three_columns()
 
   task follow_the_window {

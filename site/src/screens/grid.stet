@@ -6,7 +6,7 @@ import ../rules/reasoning { Grid, Square }
 import ./parts { PoseName }
 
 // Tab stops at one square, and the arrows go on from there.
-pub view PencilGrid(poses: [Pose], grid: Grid, on.press: Square) {
+pub view PencilGrid(poses: [Pose], grid: Grid, ringed: [Square], on.press: Square) {
   var cursor = Cell { line: 0, column: 0 }
 
   fn move_cursor(event: KeyEvent) {
@@ -27,14 +27,14 @@ pub view PencilGrid(poses: [Pose], grid: Grid, on.press: Square) {
         on.focus={@cursor = at}
         on.click={on.press(square)}
       >
-        <Marking square={square} poses={poses} grid={grid}/>
+        <Marking square={square} poses={poses} grid={grid} is_ringed={ringed.has(square)}/>
       </button>
     }
   </Ruling>
 }
 
 view Ruling(poses: [Pose], cell: view(Cell), ...table) {
-  <table class="ruling" ...>
+  <table class="ruling" style.--rows="{poses.size}" ...>
     <thead>
       <tr>
         <td></td>
@@ -52,7 +52,7 @@ view Ruling(poses: [Pose], cell: view(Cell), ...table) {
   </table>
 }
 
-view Marking(square: Square, poses: [Pose], grid: Grid) {
+view Marking(square: Square, poses: [Pose], grid: Grid, is_ringed: Bool) {
   (pose, place) = square
   is_crossed = not grid.is_open(pose, place)
   is_placed = not is_crossed
@@ -67,11 +67,15 @@ view Marking(square: Square, poses: [Pose], grid: Grid) {
       if is_placed {
         <path class="chalk" fill={chalk(pose)} d="M0 -9 L9 0 L0 9 L-9 0Z"/>
       }
+      if is_ringed {
+        <path class="ring" d="M3 -9.5 C-13 -12 -13 10 0 10 C13 10 13 -10 -3 -8"/>
+      }
     </svg>
     <span class="sr-only">
       "{pose.title} {place + 1}"
       if is_crossed { ", crossed out" }
       if is_placed { ", placed" }
+      if is_ringed { ", ringed" }
     </span>
   </span>
 }

@@ -12,7 +12,13 @@ import ./parts { Warning }
 // Each card highlights the `inspected` panel, if it names it. A click on a button that's marked
 // `data-puts-down` puts a lifted card down where it's shown, before that button's handler runs.
 // While a card is being carried, `carried` is the order that shows.
-pub view Cards(theory: [Pose], inspected: Panel, grid: Grid, edit carried: List<Pose>?, on.arrange: List<Pose>) {
+pub view Cards(
+  theory: [Pose],
+  inspected: Panel,
+  grid: Grid,
+  edit carried: List<Pose>?,
+  on.arrange: List<Pose>,
+) {
   // extra/sortable has no call that lets go of a card, so a new key replaces the row.
   var times_put_down = 0
 
@@ -30,7 +36,14 @@ pub view Cards(theory: [Pose], inspected: Panel, grid: Grid, edit carried: List<
   />
 }
 
-view Row(theory: List<Pose>, inspected: Panel, grid: Grid, edit carried: List<Pose>?, on.arrange: List<Pose>, on.put_down: List<Pose>) {
+view Row(
+  theory: List<Pose>,
+  inspected: Panel,
+  grid: Grid,
+  edit carried: List<Pose>?,
+  on.arrange: List<Pose>,
+  on.put_down: List<Pose>,
+) {
   live board = sortable.board(
     [theory],
     pose => pose,
@@ -65,7 +78,12 @@ view Row(theory: List<Pose>, inspected: Panel, grid: Grid, edit carried: List<Po
   >
     view row(pose) {
       place = @shown.find(pose) else 0
-      <Card pose={pose} place={place} inspected={inspected} is_crossed_out={not grid.is_open(pose, place)}/>
+      <Card
+        pose={pose}
+        place={place}
+        inspected={inspected}
+        is_crossed_out={not grid.is_open(pose, place)}
+      />
     }
   </sortable.Column>
 }

@@ -7,8 +7,15 @@ import ./desk { Leaf }
 import ./grid { PencilGrid }
 import ./pins { Pinboard }
 
-// `order` is how the cards lie.
-pub view WorksheetPage(poses: [Pose], order: [Pose], workings: office.workings, leaves: [Leaf]) {
+// `order` is how the cards lie, and the children go beside the grid.
+pub view WorksheetPage(
+  poses: [Pose],
+  order: [Pose],
+  workings: office.workings,
+  leaves: [Leaf],
+  ringed: [Square],
+  children: view(),
+) {
   var is_placing = false
 
   live grid = workings.sheet.grid
@@ -35,11 +42,17 @@ pub view WorksheetPage(poses: [Pose], order: [Pose], workings: office.workings, 
     </header>
     if leaves.has(:worksheet) {
       <div class="figuring">
-        <PencilGrid poses={poses} grid={@grid} on.press={press(value)}/>
+        <PencilGrid poses={poses} grid={@grid} ringed={ringed} on.press={press(value)}/>
+        children()
       </div>
     }
     if leaves.has(:pins) {
-      <Pinboard poses={poses} pins={workings.sheet.pins_among(poses)} order={order} on.change={workings.make(value)}/>
+      <Pinboard
+        poses={poses}
+        pins={workings.sheet.pins_among(poses)}
+        order={order}
+        on.change={workings.make(value)}
+      />
     }
   </section>
 }
