@@ -14,10 +14,15 @@ live earlier = storage.slot(ledger_key, Ledger {})
 // This area outlasts a browser that's killed.
 live saved = storage.slot(ledger_key, @earlier.value, area: :unsent)
 
-// A tab on the last release drops what the counts were for when it saves, so that's kept here too.
+// A tab on an earlier release drops what the counts were for when it saves, so that's kept here
+// too.
 live spare = storage.slot("self-ironing-spare-ledger", Ledger {}, area: :unsent)
 
-pub live ledger = @saved.value.with_help_of(@spare.value).with_seals_of(@earlier.value)
+// A tab on the last release drops the lessons from that copy as well.
+live spare_lessons = storage.slot("self-ironing-spare-lessons", Ledger {}, area: :unsent)
+
+pub live ledger =
+  @saved.value.with_help_of(@spare.value, @spare_lessons.value).with_seals_of(@earlier.value)
 
 pub fn arrange(bill: Int, theory: [Pose]) { enter(bill, :theory(theory)) }
 
@@ -34,13 +39,17 @@ pub fn note_step(bill: Int, applying: Steps) { enter(bill, :step(applying)) }
 // The entry goes in the newest ledger that's saved, since this tab's may be out of date.
 fn enter(bill: Int, entry: Entry) {
   @spare.read_again()
-  (spare_ledger, earlier_ledger) = (@spare.value, @earlier.value)
+  @spare_lessons.read_again()
+  (spare_ledger, lessons, earlier_ledger) = (@spare.value, @spare_lessons.value, @earlier.value)
   @saved.change(it => {
-    it = it.with_help_of(spare_ledger).with_seals_of(earlier_ledger)
+    it = it.with_help_of(spare_ledger, lessons).with_seals_of(earlier_ledger)
     it.enter(bill, entry)
   })
 
-  if entry is :performance(_, _) | :question(_) | :step(_) { @spare.set(@saved.value.unsettled()) }
+  if entry is :performance(_, _) | :question(_) | :step(_) {
+    @spare.set(@saved.value.unsettled())
+    @spare_lessons.set(@spare.value.taught())
+  }
 }
 
 // One bill's worksheet, with this tab's changes to it. It isn't in the ledger, since a tab on an

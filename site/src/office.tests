@@ -149,7 +149,14 @@ test "a seal that's earned in a tab of an earlier release is kept, and so are th
 
 // An earlier release writes back only the fields that it knows.
 fn save_as_earlier_release(tab: BrowserTab) {
-  dockets = saved_dockets(tab).map(docket => Docket { ..docket, wrong_orders: [], remarks: [] })
+  dockets = saved_dockets(tab).map(docket => Docket {
+    ..docket,
+    wrong_orders: [],
+    remarks: [],
+    clues_taught_since: 0,
+    lessons: [],
+  })
+
   tab.store(:unsent, key, json.encode(Ledger { dockets }))
 }
 
@@ -220,4 +227,31 @@ test "a tab that missed a cross and a step asks about the newest grid, and isn't
   tab.click("Show me a step")
   expect tab.texts(css(".lesson q")) == ["Crossing out Teapot 2 was a mistake."]
   expect saved_dockets(tab) == [missed]
+}
+
+// The last release writes back the ledger and its spare copy, with only the fields that it knows.
+fn save_as_last_release(tab: BrowserTab) {
+  dockets =
+    saved_dockets(tab).map(docket => Docket { ..docket, clues_taught_since: 0, lessons: [] })
+  for name in [key, "self-ironing-spare-ledger"] {
+    tab.store(:unsent, name, json.encode(Ledger { dockets }))
+  }
+}
+
+test "a step isn't charged again after a save in a tab that's still on an earlier release" {
+  set_time_limit(120s)
+  tab = helpers.open_worksheet(1)
+  is_last_release = each(false, true)
+  for _ in 0..2 {
+    tab.click("Show me a step")
+    helpers.cross(tab, ["Teapot 2"])
+    tab.click("Show me a step")
+    tab.click("Accept")
+    if is_last_release { save_as_last_release(tab) } else { save_as_earlier_release(tab) }
+    tab.reload()
+    tab.click("Worksheet")
+  }
+
+  expect saved_dockets(tab)
+    == [Docket { bill: 1, hints: 2, remarks: if is_last_release { [first_remark] } else { [] } }]
 }

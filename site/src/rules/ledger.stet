@@ -194,24 +194,44 @@ pub fn Ledger.unsettled(self) -> Ledger {
   Ledger { dockets: @dockets.filter(docket => not docket.is_settled) }
 }
 
-// Puts back the wrong orders and remarks that have been dropped since the spare copy was made.
-pub fn Ledger.with_help_of(self, spare: Ledger) -> Ledger {
+pub fn Ledger.taught(self) -> Ledger {
+  Ledger { dockets: @dockets.filter(docket => not docket.lessons.is_empty()) }
+}
+
+// Puts back the wrong orders, remarks and lessons that have been dropped since the spare copies were made.
+pub fn Ledger.with_help_of(self, spare: Ledger, taught: Ledger) -> Ledger {
   claim every bill: Int {
-    result.docket(bill).without_help() == @docket(bill).without_help()
+    result.docket(bill).without_help().without_lessons() == @docket(bill).without_help().without_lessons()
   }
 
-  Ledger { dockets: @dockets.map(docket => docket.with_help_of(spare.docket(docket.bill))) }
+  Ledger {
+    dockets: @dockets.map(docket => {
+      docket.with_help_of(spare.docket(docket.bill)).with_lessons_of(taught.docket(docket.bill))
+    }),
+  }
 }
 
 spec fn Docket.without_help(self) -> Docket { Docket { ..self, wrong_orders: [], remarks: [] } }
 
+spec fn Docket.without_lessons(self) -> Docket { Docket { ..self, lessons: [] } }
+
 // A docket that's behind the spare was started afresh, and hasn't paid for that help.
+fn Docket.is_behind(self, spare: Docket) -> Bool { @wrong_theories < spare.wrong_theories or @hints < spare.hints }
+
+fn Docket.with_lessons_of(take self, spare: Docket) -> Docket {
+  claim if self == spare.without_lessons() { result == spare }
+  claim if self != @without_lessons() { result == self }
+
+  if @is_behind(spare) or not @lessons.is_empty() { return self }
+
+  Docket { ..self, lessons: spare.lessons }
+}
+
 fn Docket.with_help_of(self, spare: Docket) -> Docket {
   claim if self == spare.without_help() { result == spare }
   claim if self != @without_help() { result == self }
 
-  is_behind = @wrong_theories < spare.wrong_theories or @hints < spare.hints
-  if is_behind or not @wrong_orders.is_empty() or not @remarks.is_empty() { return self }
+  if @is_behind(spare) or not @wrong_orders.is_empty() or not @remarks.is_empty() { return self }
 
   Docket { ..self, wrong_orders: spare.wrong_orders, remarks: spare.remarks }
 }
