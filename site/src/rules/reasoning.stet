@@ -17,10 +17,14 @@ pub fn deduce(poses: [Pose], links: [Link]) -> List<Pose>? {
     }
   }
 
-  grid = strike_all(poses, links)
+  strike_all(poses, links).only_order(poses)
+}
+
+// Returns none while some place has a choice of poses.
+pub fn Grid.only_order(self, poses: [Pose]) -> List<Pose>? {
   var found = List<Pose>()
   for place in 0..poses.size {
-    found.push(try poses.first_where(pose => grid.is_only_pose(pose, place, poses)))
+    found.push(try poses.first_where(pose => @is_only_pose(pose, place, poses)))
   }
 
   found

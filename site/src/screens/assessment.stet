@@ -10,6 +10,7 @@ import ./inspection { Claimant, Gaze, Glass }
 import ./papers { Papers }
 import ./parts { Rosette }
 import ./performance { Performance }
+import ./report { ReportButton }
 import ./theory { Cards }
 import ./tutor { Tutor }
 import ./worksheet { WorksheetPage }
@@ -104,7 +105,10 @@ pub view Assessment(number: BillNumber, bill: Bill) {
       <section class="sheet theory">
         <header>
           <h2>"Your theory"</h2>
-          if @docket.seal() is some(seal) { <Rosette seal={seal}/> }
+          if @docket.seal() is some(seal) {
+            <Rosette seal={seal}/>
+            <ReportButton case={bill.case}/>
+          }
           <Prompt clerk_says={@remark?.words(bill.case.poses)}/>
           <button data-puts-down on.click={ask_clerk()}>
             <Icon name={icons.lightbulb}/>"Ask the clerk"

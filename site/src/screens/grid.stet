@@ -33,6 +33,15 @@ pub view PencilGrid(poses: [Pose], grid: Grid, ringed: [Square], on.press: Squar
   </Ruling>
 }
 
+pub view PrintedGrid(poses: [Pose], grid: Grid, ringed: [Square]) {
+  <Ruling poses={poses}>
+    view cell(at) {
+      square = (poses[at.line], Int(at.column))
+      <Marking square={square} poses={poses} grid={grid} is_ringed={ringed.has(square)}/>
+    }
+  </Ruling>
+}
+
 view Ruling(poses: [Pose], cell: view(Cell), ...table) {
   <table class="ruling" style.--rows="{poses.size}" ...>
     <thead>

@@ -40,7 +40,7 @@ pub view Masthead(number: Int, bill: Bill) {
   }
 }
 
-view Leaflet(title: Str, on.close, children: view()) {
+pub view Leaflet(title: Str, on.close, children: view()) {
   <dialog.Dialog class="leaflet" aria-label={title} on.close={on.close()}>
     <header><h2>{title}</h2><button on.click={on.close()}>"Close"</button></header>
     children()

@@ -76,7 +76,7 @@ pub view Performance(case: Case, theory: [Pose], docket: Docket, on.leave) {
           "Skip to the end"
         </button>
       } else if @differences.is_empty() {
-        <Settlement docket={docket} on.leave={on.leave()}/>
+        <Settlement case={case} docket={docket} on.leave={on.leave()}/>
       } else {
         <Discrepancies
           panels={@differences}

@@ -23,6 +23,8 @@
 
 h3 { margin: 0; font-size: 1.2rem; font-weight: bold; }
 .tally { color: var(--faded-ink); font-style: italic; }
+.afterwards { display: flex; flex-wrap: wrap; gap: 0.5rem; }
+.afterwards > :global(button) { flex: auto; }
 .comparison { display: grid; flex: 1; align-content: center; gap: 0.4rem; padding: 0; }
 figure { display: grid; grid-template-columns: minmax(0, 5fr) minmax(0, 3fr); align-items: center; gap: 0.6rem; margin: 0; }
 figcaption { display: grid; margin: 0; color: var(--ink); font-size: 0.88rem; }

@@ -2,13 +2,15 @@
 import widgets/tabs
 import ../art/swatch { Swatch, describe }
 import ../rules/bills { season }
+import ../rules/case { Case }
 import ../rules/ledger { Docket }
 import ../rules/poses { Panel }
 import ../rules/shirt { Cloth, Shirt }
 import ./inspection { Gaze }
 import ./parts { Rosette }
+import ./report { ReportButton }
 
-pub view Settlement(docket: Docket, on.leave) {
+pub view Settlement(case: Case, docket: Docket, on.leave) {
   <div class="settlement">
     <h2 id="verdict" class="stamp upheld" tabindex="-1">"Claim settled"</h2>
     <p>"The shirts agree in every crease. The Company will pay for one of them."</p>
@@ -25,7 +27,10 @@ pub view Settlement(docket: Docket, on.leave) {
     }
   </div>
   <a class="button primary" href="?bill={docket.bill + 1}">"On to the next bill"</a>
-  <button on.click={on.leave()}>"Look again"</button>
+  <div class="afterwards">
+    <button on.click={on.leave()}>"Look again"</button>
+    <ReportButton case={case}/>
+  </div>
 }
 
 pub view Discrepancies(panels: [Panel], evidence: Shirt, performed: Shirt, edit gaze: Gaze) {
