@@ -21,7 +21,11 @@
   --font-sans: "Iowan Old Style", "Palatino Linotype", Palatino, Georgia, "Liberation Serif", serif;
   --slab: Rockwell, "Rockwell Nova", Superclarendon, "DejaVu Serif", Georgia, serif;
   --font-size: 16px;
+  --signposts-height: 3.3rem;
 }
+
+/* What's scrolled into view stops short of the bar. */
+:root:has(.signposts) { scroll-padding-bottom: calc(var(--signposts-height) + 0.5rem); }
 
 body {
   background: repeating-linear-gradient(90deg, var(--red) 0 4rem, #99171e 4rem 8rem);

@@ -29,6 +29,8 @@
 /* On a tablet the papers go along the top, and on a phone everything is in one column. */
 @media (max-width: 62rem) {
   .assessment { grid-template: auto minmax(24rem, auto) / minmax(0, 1fr) minmax(0, 1fr); }
+  .assessment { padding-bottom: var(--signposts-height); }
+  .assessment > :global(section) { scroll-margin-top: 0.5rem; outline-color: var(--paper); }
   .prompt { flex-basis: 70%; }
   .theory button { flex: auto; }
   .assessment > :global(:is(.papers, .worksheet)) { grid-column: 1 / -1; }

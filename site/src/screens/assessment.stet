@@ -102,7 +102,7 @@ pub view Assessment(number: BillNumber, bill: Bill) {
           </WorksheetPage>
         }
       </Desk>
-      <section class="sheet theory">
+      <section id="theory" class="sheet theory" tabindex="-1">
         <header>
           <h2>"Your theory"</h2>
           if @docket.seal() is some(seal) {
@@ -117,13 +117,15 @@ pub view Assessment(number: BillNumber, bill: Bill) {
             <Icon name={icons.play}/>"Have him perform it"
           </button>
         </header>
-        <Cards
-          theory={@theory}
-          inspected={@gaze.panel}
-          grid={@grid}
-          carried={edit @carried}
-          on.arrange={office.arrange(number, value)}
-        />
+        <div id="cards">
+          <Cards
+            theory={@theory}
+            inspected={@gaze.panel}
+            grid={@grid}
+            carried={edit @carried}
+            on.arrange={office.arrange(number, value)}
+          />
+        </div>
       </section>
     </main>
   }

@@ -2,6 +2,7 @@
 import widgets/tabs
 import ../rules/case { Case }
 import ./parts { Warning }
+import ./signposts { Signposts }
 
 // In a wide window these share a column, and one of them is on top.
 pub type Leaf = papers | worksheet | pins
@@ -55,6 +56,7 @@ pub view Desk(
       </tabs.Panel>
     </div>
   } else {
+    <Signposts papers={Leaf.papers.label(case)} broken_pins={broken_pins}/>
     papers()
   }
   evidence()

@@ -45,7 +45,9 @@ pub view Claimant(case: Case, edit gaze: Gaze) {
   }
 
   <Stage
+    id="claimant"
     class="claimant"
+    tabindex="-1"
     aria-label="The claimant"
     remark={if case.hides(@gaze.panel) { "It stays on." } else { remark_on(@gaze.panel) }}
   >
@@ -84,7 +86,7 @@ pub view Glass(case: Case, edit gaze: Gaze) {
   live cloth = case.evidence().cloth(@panel)
   live rumplers = case.poses.filter(pose => rumples(pose, @panel))
 
-  <section class="sheet glass">
+  <section id="glass" class="sheet glass" tabindex="-1">
     <h2>"Under the glass"</h2>
     <tabs.Tabs
       id="panels"

@@ -1,16 +1,9 @@
 // What can be seen together on a laptop, without scrolling the page.
 import test_tabs { BoundingBox, BrowserTab, css, open_tab, wait }
 import ../rules/ledger { Docket }
-import ./helpers { open_with_docket }
+import ./helpers { are_framed, contains, open_with_docket }
 
 with test_tabs
-
-fn contains(outer: BoundingBox, inner: BoundingBox) -> Bool {
-  outer.x <= inner.x
-    and outer.y <= inner.y
-    and inner.x + inner.width <= outer.x + outer.width
-    and inner.y + inner.height <= outer.y + outer.height
-}
 
 // Those of the parts that aren't wholly in the window. The masthead shows that it hasn't scrolled.
 fn cut_off(tab: BrowserTab, width: Int, height: Int) -> List<Text> {
@@ -26,12 +19,6 @@ test "at 1366x650, the man, the glass, the buttons and the cards all show, with 
   expect cut_off(tab, 1366, 650) == []
   tab.click("Ask the clerk")
   expect cut_off(tab, 1366, 650) == []
-}
-
-// Whether each of these parts lies inside one of the frames, and so isn't spilled or clipped.
-fn are_framed(tab: BrowserTab, parts: Str, frames: Str) -> Bool {
-  outers = tab.bounding_boxes(css(frames))
-  tab.bounding_boxes(css(parts)).all(inner => outers.any(outer => contains(outer, inner)))
 }
 
 fn expect_all_in_view(tab: BrowserTab, width: Int, height: Int) {

@@ -9,7 +9,7 @@ import ../rules/testimony { Statement }
 
 pub view Papers(bill: Bill, jottings: Text, on.jot: Text) {
   // It takes the focus, so that the keys can scroll it.
-  <section class="sheet papers" aria-label="Memo, statements and notes" tabindex="0">
+  <section id="papers" class="sheet papers" aria-label="Memo, statements and notes" tabindex="0">
     <h2>"Memo from the Company"</h2>
     <p>{bill.memo}</p>
     if bill.case.statements.is_empty() {

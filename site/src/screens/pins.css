@@ -1,7 +1,7 @@
 .pinboard { display: flex; flex: 1; flex-direction: column; gap: 0.5rem; }
 form { display: flex; flex-flow: row wrap; align-items: center; gap: 0.4rem; max-width: none; }
-form button { flex: none; margin: 0; }
-select { flex: 1 1 7rem; width: auto; min-width: 0; border: 1.5px solid var(--ink); background-color: var(--linen); color: var(--ink); font-weight: bold; }
+form button { flex: 1 0 auto; margin: 0; }
+select { flex: 9 1 7rem; width: auto; min-width: 0; border: 1.5px solid var(--ink); background-color: var(--linen); color: var(--ink); font-weight: bold; }
 p, i { color: var(--faded-ink); font-style: italic; }
 
 ul {

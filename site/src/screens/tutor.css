@@ -2,7 +2,6 @@
 button { flex: none; }
 #price { color: var(--faded-ink); font-size: 0.85rem; font-style: italic; line-height: 1.15; }
 
-/* It's ruled while it's empty, so that it waits to be written on. */
 .lesson {
   flex: 1 0 auto;
   min-height: 4.6rem;
@@ -14,7 +13,7 @@ button { flex: none; }
   line-height: 1.2;
 }
 
-.lesson:not(:has(p)) { border-color: #c9b488; background: repeating-linear-gradient(transparent 0 calc(1.5rem - 1px), #c9b488 0 1.5rem); }
+.waiting { border-color: #c9b488; background: #efe4c8; color: var(--faded-ink); font-style: italic; }
 .accept:not([aria-disabled="true"]) { background: var(--gold); }
 
 @media (width > 62rem) {

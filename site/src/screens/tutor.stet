@@ -19,8 +19,9 @@ pub view Tutor(poses: [Pose], step: Step?, is_settled: Bool, on.ask, on.accept: 
     <button aria-describedby="price" on.click={on.ask()}>
       <Icon name={icons.footprints}/>"Show me a step"
     </button>
-    <div class="lesson" role="status">
-      if step is some(shown) { <p><q>{shown.words(poses)}</q></p> }
+    <div class="lesson" class.waiting={step is none}>
+      <p role="status">if step is some(shown) { <q>{shown.words(poses)}</q> }</p>
+      if step is none { <p>"The clerk has his pencil ready."</p> }
     </div>
     // It stays, so that a second press can't land on the button that costs a word.
     <button

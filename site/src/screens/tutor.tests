@@ -107,7 +107,7 @@ test "a step outlasts a pin, which he ignores, but goes for good when the grid c
   expect rings(tab) == [] and step_on_show(tab) is none
 }
 
-// Everything on the page but the squares' own marks, and the classes of those.
+// All that the page says once this square is crossed out, apart from its name, and how it's styled.
 fn impression(tab: BrowserTab, name: Str) -> Text {
   cross(tab, [name])
   seen = tab.screen().replace("{name}, crossed out", name)

@@ -1,6 +1,7 @@
 .worksheet { --rows-height: 17rem; }
 header { display: flex; flex-wrap: wrap; align-items: center; gap: 0.4rem; }
-h2 { flex: 1 0 100%; }
+header h2 { flex: 1 0 100%; }
+.ruled { margin-top: 0.4rem; padding-top: 0.5rem; border-top: 3px double var(--faded-ink); }
 header button { height: 2rem; min-height: 0; padding: 0 0.45rem; gap: 0.25rem; font-size: 0.76rem; }
 
 .tools { display: flex; margin-right: auto; }
@@ -19,7 +20,7 @@ header button { height: 2rem; min-height: 0; padding: 0 0.45rem; gap: 0.25rem; f
 /* Beside the man, the tab above the sheet names it. */
 @media (width > 62rem) {
   .worksheet { --rows-height: clamp(13rem, 60vh - 19rem, 19rem); gap: 0.4rem; padding: 0.45rem 0.6rem; }
-  h2 { flex-basis: 0; }
+  header h2 { flex-basis: 0; }
   h2:has(+ .tools) { display: none; }
   header button { height: 1.75rem; }
 }

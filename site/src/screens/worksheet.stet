@@ -30,7 +30,7 @@ pub view WorksheetPage(
     }
   }
 
-  <section class="sheet worksheet" aria-label="Your worksheet">
+  <section id="worksheet" class="sheet worksheet" tabindex="-1" aria-label="Your worksheet">
     <header>
       <h2>"Your worksheet"</h2>
       if leaves.has(:worksheet) { <Tools is_placing={edit @is_placing}/> }
@@ -47,6 +47,7 @@ pub view WorksheetPage(
       </div>
     }
     if leaves.has(:pins) {
+      if leaves.size > 1 { <h2 class="ruled">"Your pins"</h2> }
       <Pinboard
         poses={poses}
         pins={workings.sheet.pins_among(poses)}
