@@ -18,6 +18,7 @@ import ./worksheet { WorksheetPage }
 pub view Assessment(number: BillNumber, bill: Bill) {
   var gaze = Gaze()
   var leaf = Leaf.papers
+  var is_placing = false
 
   // This is a copy, so that another tab can't change a theory while he's performing it.
   var on_stage: List<Pose>? = none
@@ -90,6 +91,7 @@ pub view Assessment(number: BillNumber, bill: Bill) {
             order={@order}
             workings={@workings}
             leaves={leaves}
+            is_placing={edit @is_placing}
             ringed={@step?.ringed() else []}
           >
             <Tutor

@@ -14,10 +14,9 @@ pub view WorksheetPage(
   workings: office.workings,
   leaves: [Leaf],
   ringed: [Square],
+  edit is_placing: Bool,
   children: view(),
 ) {
-  var is_placing = false
-
   live grid = workings.sheet.grid
 
   fn press(square: Square) {

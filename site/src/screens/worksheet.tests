@@ -92,3 +92,9 @@ test "on a phone the worksheet needs no tab, and takes taps" {
   tab.click("Undo")
   expect crosses(tab) == ["Bat 8"]
 }
+
+test "Place stays chosen through a look at the papers" {
+  tab = open_worksheet(1)
+  for label in ["Place", "Memo", "Worksheet", "Teapot 1"] { tab.click(label) }
+  expect squares_that_are(tab, "placed") == ["Teapot 1"]
+}
