@@ -1,5 +1,7 @@
-.duties { display: grid; grid-template-columns: repeat(auto-fit, minmax(min(19rem, 100%), 1fr)); gap: 0.5rem 1.5rem; padding-bottom: 1rem; }
-.duties p { margin: 0 0 0.6rem; }
+.duties, .method { display: grid; grid-template-columns: repeat(auto-fit, minmax(min(19rem, 100%), 1fr)); gap: 0.5rem 1.5rem; padding-bottom: 1rem; }
+.duties p, .method p { margin: 0 0 0.6rem; }
+.method { padding: 0.7rem 0 0.3rem; border-top: 3px double var(--faded-ink); }
+.method h3 { margin-bottom: 0.3rem; }
 
 .entry {
   display: grid;

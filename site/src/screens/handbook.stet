@@ -27,8 +27,51 @@ pub view Handbook(poses: [Pose]) {
       </div>
       <Laws poses={Pose.all}/>
     </section>
+    <Method/>
     for pose in poses { <Entry pose={pose}/> }
   </div>
+}
+
+view Method() {
+  <section class="method">
+    <div>
+      <h3>"The worksheet"</h3>
+      <p>
+        "The grid has a row for each pose and a column for each place. Press a square to cross it "
+        "out, and again to clear it. Choose Place first, and a press clears that square and crosses "
+        "out the rest of its row and column. With a keyboard, the arrows move about the grid, and "
+        "Space presses a square."
+      </p>
+      <p>
+        "A pin records that one pose came before another, and replaces its reverse. It crosses out "
+        "nothing, and the clerk ignores it. You are warned of each pin that the cards break, and "
+        "each card that lies on a crossed-out square. Warnings are free, and go by your marks, "
+        "right or wrong."
+      </p>
+      <p>
+        "Wipe clears the grid and the pins. Undo takes back this tab's changes one at a time, until "
+        "you leave the bill or reload. On a phone, the bar along the bottom takes you about the bill."
+      </p>
+    </div>
+    <div>
+      <h3>"The clerk's steps"</h3>
+      <p>
+        "Show me a step asks the clerk about your grid. If you have crossed out a true square, he "
+        "names it, and Accept clears it. Otherwise he gives one reason and rings what it rules out, "
+        "and Accept crosses that out. When only the right order is left, he says so."
+      </p>
+      <p>
+        "A reason is a clue, or else bookkeeping: a pose has one place left, or a place one pose. "
+        "Each mistake, each clue, bookkeeping as a whole and being told that you have finished "
+        "count once each, as a word from the clerk. A clue is paid for once, whichever button you "
+        "heard it from, and he prefers what you have already heard."
+      </p>
+      <p>
+        "Once a bill is settled, his report shows every step from a blank grid to the answer. "
+        "It is free, and leaves your worksheet alone."
+      </p>
+    </div>
+  </section>
 }
 
 view Entry(pose: Pose) {

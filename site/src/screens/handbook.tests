@@ -8,7 +8,7 @@ test "the handbook shows what each pose on the bill does to a fresh shirt" with 
   expect tab.texts(css(".entry h3"))
     == ["The Bat", "The Flamingo", "The Limbo", "The Owl", "The Teapot"]
 
-  bat = ".duties + .entry"
+  bat = ".method + .entry"
   expect tab.has_text(css(bat), "Cools the iron 3 shades")
   expect creases_drawn(tab, "{bat} figure:last-child [data-panel=yoke]") == ["bat"]
   expect tab.count(css("{bat} figure:last-child .crease")) == 3
@@ -32,5 +32,13 @@ test "each pose's pictures have the creases and the scorch that its card names" 
     )
     expect tab.count(css("{figures} .crease")) == tab.count(css(creased.join(", ")))
     expect tab.is_visible(css("{piece_of(figures, card.irons)} .scorch")) == card.scorches
+  }
+}
+
+test "the handbook explains each of the worksheet's controls by its name" with test_tabs {
+  tab = open_tab("/?bill=1")
+  tab.click("Book of poses")
+  for name in ["Place", "pin", "Warnings", "Wipe", "Undo", "Show me a step", "Accept", "report"] {
+    expect tab.has_text(css(".method"), name)
   }
 }
