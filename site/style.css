@@ -81,6 +81,9 @@ button:where(:not([role="tab"], .plain, .link, .sortable-handle)), .button {
   &:active { box-shadow: none; translate: 2px 2px; }
   &.primary { background: var(--gold); letter-spacing: 0.04em; text-transform: uppercase; }
   &.primary:hover { background: #ffd96e; }
+
+  /* It can still have the focus, so it isn't faded, which would fade its ring too. */
+  &[aria-disabled="true"] { border-color: #a58d69; background: none; box-shadow: none; color: #85704f; opacity: 1; translate: none; }
 }
 
 .panel-tabs { display: flex; flex: none; flex-wrap: wrap; gap: 3px; overflow: visible; border: 0; box-shadow: none; }

@@ -198,10 +198,12 @@ pub fn Ledger.taught(self) -> Ledger {
   Ledger { dockets: @dockets.filter(docket => not docket.lessons.is_empty()) }
 }
 
-// Puts back the wrong orders, remarks and lessons that have been dropped since the spare copies were made.
+// Puts back the wrong orders, remarks and lessons that have been dropped since the spare copies
+// were made.
 pub fn Ledger.with_help_of(self, spare: Ledger, taught: Ledger) -> Ledger {
   claim every bill: Int {
-    result.docket(bill).without_help().without_lessons() == @docket(bill).without_help().without_lessons()
+    result.docket(bill).without_help().without_lessons()
+      == @docket(bill).without_help().without_lessons()
   }
 
   Ledger {
@@ -216,7 +218,9 @@ spec fn Docket.without_help(self) -> Docket { Docket { ..self, wrong_orders: [],
 spec fn Docket.without_lessons(self) -> Docket { Docket { ..self, lessons: [] } }
 
 // A docket that's behind the spare was started afresh, and hasn't paid for that help.
-fn Docket.is_behind(self, spare: Docket) -> Bool { @wrong_theories < spare.wrong_theories or @hints < spare.hints }
+fn Docket.is_behind(self, spare: Docket) -> Bool {
+  @wrong_theories < spare.wrong_theories or @hints < spare.hints
+}
 
 fn Docket.with_lessons_of(take self, spare: Docket) -> Docket {
   claim if self == spare.without_lessons() { result == spare }

@@ -1,6 +1,9 @@
 // What can be seen together on a laptop, without scrolling the page.
+import json
 import test_tabs { BoundingBox, BrowserTab, css, open_tab, wait }
+import ../rules/bills { bill }
 import ../rules/ledger { Docket }
+import ../rules/worksheet { Pin, Worksheet }
 import ./helpers { are_framed, contains, open_with_docket }
 
 with test_tabs
@@ -91,4 +94,61 @@ test "each statement and the notes can be reached, by the wheel or the keys, and
   if uses_keys { tab.press("tab") } else { tab.click("Your notes") }
   expect tab.is_focused("Your notes")
   expect cut_off(tab, 1366, 650) == []
+}
+
+fn expect_worksheet_in_view(tab: BrowserTab, width: Int, height: Int) {
+  expect_all_in_view(tab, width, height)
+  expect are_framed(tab, ".worksheet :is(th, td, button, #price, .lesson)", ".worksheet")
+  expect are_framed(tab, ".lesson q", ".lesson") and are_framed(tab, ".worksheet", ".hoarding")
+  expect are_framed(tab, ".worksheet .pose-name", ".worksheet th")
+}
+
+test "at 1366x650, the grid and each of the clerk's steps show beside all the rest" {
+  set_time_limit(120s)
+  tab = open_tab("/?bill={each(1, 12, 14, 152)}")
+  tab.resize(1366, 650)
+  tab.set_reduced_motion(true)
+  tab.click("Worksheet")
+  tab.click("Ask the clerk")
+  loop {
+    tab.click("Show me a step")
+    expect are_framed(tab, ".lesson q", ".lesson") and cut_off(tab, 1366, 650) == []
+    expect tab.bounding_box(css(".hoarding")).height <= 650.0
+    if tab.is_disabled("Accept") { break }
+    tab.click("Accept")
+  }
+
+  expect_worksheet_in_view(tab, 1366, 650)
+}
+
+test "the grid and a step fit any larger window, with a seal and the clerk's remark" {
+  set_time_limit(120s)
+  tab = open_with_docket(Docket { bill: each(1, 152), is_settled: true })
+  tab.resize(1366, 650)
+  tab.set_reduced_motion(true)
+  for label in ["Worksheet", "Ask the clerk", "Show me a step"] { tab.click(label) }
+  width = each(1366, 2560)
+  for height in [650, 720, 864, 865, 960, 1440] {
+    tab.resize(width, height)
+    expect_worksheet_in_view(tab, width, height)
+  }
+}
+
+test "every pin of the largest bill is one press away, and they scroll within their sheet" {
+  set_time_limit(120s)
+  poses = bill(12).case.poses
+  var sheet = Worksheet {}
+  for first in poses {
+    for second in poses.filter(other => other != first) {
+      sheet.make(:pin(Pin { first, second }), poses)
+    }
+  }
+
+  tab = open_tab("/?bill=12")
+  tab.store(:unsent, "self-ironing-worksheet-12", json.encode(sheet))
+  tab.resize(1366, 650)
+  tab.click("Pins 28 broken")
+  tab.focus("Remove Scorpion before Pretzel")
+  expect are_framed(tab, ".pinboard li:last-child", ".worksheet")
+  expect_all_in_view(tab, 1366, 650)
 }

@@ -2,6 +2,7 @@
 form { display: flex; flex-flow: row wrap; align-items: center; gap: 0.4rem; max-width: none; }
 form button { flex: 1 0 auto; margin: 0; }
 select { flex: 9 1 7rem; width: auto; min-width: 0; border: 1.5px solid var(--ink); background-color: var(--linen); color: var(--ink); font-weight: bold; }
+select:focus-visible { outline: 2px solid var(--ink); outline-offset: 2px; }
 p, i { color: var(--faded-ink); font-style: italic; }
 
 ul {

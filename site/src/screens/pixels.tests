@@ -237,15 +237,25 @@ test "the focus can be seen wherever Tab takes it, on every screen" {
   tab = open_with_theory(1, [:flamingo, :teapot, :archer])
   tab.resize(1000, 1100, pixel_ratio)
   tab.set_reduced_motion(true)
-  match each("poster", "assessment", "right", "wrong", "Book of poses", "Programme") {
+  match each(
+    "poster",
+    "assessment",
+    "Worksheet",
+    "pins",
+    "right",
+    "wrong",
+    "Book of poses",
+    "Programme",
+  ) {
     "poster" => tab.visit("/")
     "assessment" => {}
+    "pins" => helpers.pin(tab, "Archer", "Teapot")
     "right" => perform(tab)
     "wrong" => {
       tab.visit("/?bill=2")
       perform(tab)
     }
-    leaflet => tab.click(leaflet)
+    button => tab.click(button)
   }
 
   var visited = List<BoundingBox>(), unseen = List<Text>()

@@ -10,7 +10,9 @@ pub view Signposts(papers: Str, broken_pins: Int) {
     <button class="plain" on.click={go_to("glass")}><Icon name={icons.search}/>"Glass"</button>
     <button class="plain" on.click={go_to("worksheet")}>
       <Icon name={icons.grid_3x3}/>"Worksheet"
-      if broken_pins > 0 { " " <Warning>"{broken_pins.with_noun("pin", "pins")} broken"</Warning> }
+      if broken_pins > 0 {
+        " " <Warning>"{broken_pins.with_noun("pin", "pins")} broken"</Warning>
+      }
     </button>
     <button
       class="plain"

@@ -20,7 +20,9 @@ pub view Tutor(poses: [Pose], step: Step?, is_settled: Bool, on.ask, on.accept: 
       <Icon name={icons.footprints}/>"Show me a step"
     </button>
     <div class="lesson" class.waiting={step is none}>
-      <p role="status">if step is some(shown) { <q>{shown.words(poses)}</q> }</p>
+      <p role="status">
+        if step is some(shown) { <q>{shown.words(poses)}</q> }
+      </p>
       if step is none { <p>"The clerk has his pencil ready."</p> }
     </div>
     // It stays, so that a second press can't land on the button that costs a word.
