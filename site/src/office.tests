@@ -153,7 +153,7 @@ fn save_as_earlier_release(tab: BrowserTab) {
     ..docket,
     wrong_orders: [],
     remarks: [],
-    clues_taught_since: 0,
+    taught_since: [],
     lessons: [],
   })
 
@@ -231,8 +231,7 @@ test "a tab that missed a cross and a step asks about the newest grid, and isn't
 
 // The last release writes back the ledger and its spare copy, with only the fields that it knows.
 fn save_as_last_release(tab: BrowserTab) {
-  dockets =
-    saved_dockets(tab).map(docket => Docket { ..docket, clues_taught_since: 0, lessons: [] })
+  dockets = saved_dockets(tab).map(docket => Docket { ..docket, taught_since: [], lessons: [] })
   for name in [key, "self-ironing-spare-ledger"] {
     tab.store(:unsent, name, json.encode(Ledger { dockets }))
   }

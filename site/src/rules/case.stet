@@ -4,10 +4,11 @@ import ./clues { Clue, Remark, Remarks }
 import ./findings { Finding, examine, findings_are_true }
 import ./links { Link, is_order_of }
 import ./poses { Panel, Pose, trapeze }
-import ./reasoning { Grid, Square, deduce, squares }
+import ./reasoning { Grid, Square, deduce, every_square, squares, squares_are_all_there }
 import ./shirt { Shirt, cloth_after, draught }
 import ./steps { Step, Steps, rulings }
 import ./testimony { Statement }
+import ./worksheet { Worksheet }
 
 // With any more, the iron could cool past the palest shade that can be drawn.
 pub const max_poses = 8
@@ -172,14 +173,16 @@ fn Case.objections(self, theory: [Pose]) -> List<Clue> {
   clues.filter(clue => not clue.link(@poses).holds_in(theory))
 }
 
-spec fn Case.is_fair_objection(self, clue: Clue, theory: [Pose]) -> Bool {
-  is_shown = match clue {
+spec fn Case.shows(self, clue: Clue) -> Bool {
+  match clue {
     :heard(statement) => @statements.has(statement)
     :seen(finding) =>
       not @hides(finding.panel) and finding.is_on(cloth_after(@truth, finding.panel), @poses)
   }
+}
 
-  is_shown and clue.link(@poses).holds_in(@truth) and not clue.link(@poses).holds_in(theory)
+spec fn Case.is_fair_objection(self, clue: Clue, theory: [Pose]) -> Bool {
+  @shows(clue) and clue.link(@poses).holds_in(@truth) and not clue.link(@poses).holds_in(theory)
 }
 
 // Every remark that applies to the theory.
@@ -204,9 +207,57 @@ fn Case.is_true(self, square: Square) -> Bool { @truth.get(square.1) == square.0
 // Every step that the clerk could show on this grid. While there's a mistake, he shows no other
 // kind.
 pub fn Case.steps_from(self, grid: Grid) -> Steps {
+  claim every step in result {
+    match step {
+      :mistake(square) => @is_true(square) and grid.struck.has(square)
+      :ruling(reason, ruled_out) => grid.spares(@truth)
+        and not ruled_out.is_empty()
+        and ruled_out.all(
+          square => squares(@poses).has(square)
+            and not grid.struck.has(square)
+            and not @is_true(square)
+        )
+        and if reason is :clue(clue) { @shows(clue) }
+      :finished => grid.spares(@truth) and grid.leaves_only(@truth, @poses)
+    }
+  }
+
   mistakes = squares(@poses).filter(square => @is_true(square) and grid.struck.has(square))
   if not mistakes.is_empty() { return mistakes.map(square => Step.mistake(square)) }
 
   steps = rulings(grid, @poses, clues_shown(@truth, @poses, @has_waistcoat, @statements))
   if steps.is_empty() { [:finished] } else { steps }
+}
+
+// How many squares are crossed out though they're true, or open though they're false.
+pub spec fn Case.distance_from(self, grid: Grid) -> Int {
+  every_square(@poses).count(square => grid.struck.has(square) == @is_true(square))
+}
+
+// Returns none when he says that it's finished. So accepting his steps ends at the right order,
+// from any grid and whichever of them he chooses.
+pub fn Case.after_accepting(self, step: Step, grid: Grid) -> Grid? {
+  proved require @steps_from(grid).has(step)
+  claim if result is some(next) {
+    @distance_from(next) < @distance_from(grid)
+  } else {
+    grid.spares(@truth) and grid.leaves_only(@truth, @poses)
+  }
+
+  var sheet = Worksheet { grid }
+  sheet.make(try step.change(), @poses)
+  spec first = step.ringed()[0]
+  proof squares_are_all_there(@poses, first.0, first.1)
+  prove grid.struck.has(first) == @is_true(first)
+    and sheet.grid.struck.has(first) != @is_true(first)
+  prove every square in every_square(@poses) {
+    @poses.has(square.0) and 0 <= square.1 < @poses.size
+  }
+
+  prove every square in every_square(@poses) {
+    sheet.grid.is_open(square.0, square.1) == grid.is_open(square.0, square.1)
+      or sheet.grid.struck.has(square) != @is_true(square)
+  }
+
+  sheet.grid
 }

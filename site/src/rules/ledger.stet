@@ -18,9 +18,9 @@ pub data Docket {
   wrong_orders: List<List<Pose>> = [],
   // The one that was heard most recently is last.
   remarks: List<Remark> = [],
-  // A step's clue goes among the remarks, so that it's paid for once. This many of the last ones
-  // came that way, since he was last asked about a theory.
-  clues_taught_since: Size = 0,
+  // A step's clue goes among the remarks, so that it's paid for once. These are the ones that have
+  // come that way since he was last asked about a theory.
+  taught_since: List<Remark> = [],
   // What the other steps were about. The last release couldn't read a new kind of remark.
   lessons: List<Lesson> = [],
 }
@@ -169,7 +169,7 @@ pub fn Ledger.with_seals_of(self, other: Ledger) -> Ledger {
         ..theirs,
         jottings: ours.jottings,
         remarks: ours.remarks,
-        clues_taught_since: ours.clues_taught_since,
+        taught_since: ours.taught_since,
         lessons: ours.lessons,
       })
     }
@@ -261,7 +261,7 @@ pub fn Docket.theory_for(self, case: Case) -> List<Pose> {
 
 // His last remark on a theory.
 fn Docket.last_answer(self) -> Remark? {
-  @remarks.get(Int(@remarks.size) - 1 - @clues_taught_since)
+  @remarks.last_where(remark => not @taught_since.has(remark))
 }
 
 // That remark, for as long as it applies to the theory.
@@ -293,7 +293,7 @@ fn Docket.note_question(edit self, applying: Remarks) {
   if not @is_settled and not @remarks.has(answer) { @hints += 1 }
   @remarks.retain(heard => heard != answer)
   @remarks.push(answer)
-  @clues_taught_since = 0
+  @taught_since = []
 }
 
 fn Docket.has_heard(self, lesson: Lesson) -> Bool {
@@ -302,6 +302,8 @@ fn Docket.has_heard(self, lesson: Lesson) -> Bool {
 
 // He prefers a step that has been heard, and then the one that rules out most.
 pub fn Docket.step_among(self, applying: Steps) -> Step {
+  claim never panics
+  claim terminates
   claim applying.has(result)
   claim every other in applying {
     if @has_heard(lesson_of(other)) == @has_heard(lesson_of(result)) {
@@ -320,7 +322,7 @@ fn Docket.note_lesson(edit self, lesson: Lesson) {
   if not @is_settled { @hints += 1 }
   if lesson is :clue(clue) {
     @remarks.push(:objection(clue))
-    @clues_taught_since += 1
+    @taught_since.push(:objection(clue))
   } else {
     @lessons.push(lesson)
   }

@@ -10,12 +10,17 @@ pub data Paragraph { grid: Grid, step: Step }
 pub data Report { paragraphs: List<Paragraph>, last_grid: Grid, answer: List<Pose> }
 
 pub fn report_on(case: Case) -> Report {
+  claim terminates
+  claim case.is_solved_by(result.answer)
+
   var grid = Grid {}, paragraphs = List<Paragraph>()
   loop {
+    decreases case.distance_from(grid)
+
     step = largest(case.steps_from(grid))
-    :ruling(_, ruled_out) = step else break
+    next = case.after_accepting(step, grid) else break
     paragraphs.push(Paragraph { grid, step })
-    grid.struck.extend(ruled_out)
+    grid = next
   }
 
   answer = grid.only_order(case.poses) else panic("his steps end at one order")

@@ -1,8 +1,8 @@
 // The clerk teaches one step at a time, starting from the assessor's own grid.
 import ./clues { Clue }
-import ./links { Link }
+import ./links { Link, is_order_of }
 import ./poses { Pose }
-import ./reasoning { Grid, Square, squares }
+import ./reasoning { Grid, Square, fits, squares }
 import ./worksheet { Change }
 
 pub type Reason =
@@ -28,14 +28,69 @@ pub table lesson_of(step: Step) -> Lesson {
 
 // Each reason that rules something out on this grid, with all that it rules out.
 pub fn rulings(grid: Grid, poses: [Pose], clues: [Clue]) -> List<Step> {
-  all = squares(poses)
-  reasons = clues.map(clue => Reason.clue(clue))
-    + all.map(square => Reason.only_place(square))
-    + all.map(square => Reason.only_pose(square))
+  spec links = clues.map(clue => clue.link(poses))
+  claim every step in result {
+    step is :ruling(reason, ruled_out)
+      and not ruled_out.is_empty()
+      and ruled_out.all(square => squares(poses).has(square) and not grid.struck.has(square))
+      and if reason is :clue(clue) { clues.has(clue) }
+  }
 
-  reasons
-    .map(reason => Step.ruling(reason, all.filter(square => reason.rules_out(square, grid, poses))))
-    .filter(step => step.size() > 0)
+  claim every order: List<Pose> {
+    if fits(order, poses, links) and grid.spares(order) {
+      result.all(step => step.ringed().all(square => order.get(square.1) != square.0))
+    }
+  }
+
+  claim if result.is_empty() { grid.is_stuck(poses, links) }
+
+  all = squares(poses)
+  reasons = all_reasons(poses, clues)
+  prove every order: List<Pose> {
+    every reason in reasons {
+      every square in all {
+        if fits(order, poses, links)
+            and grid.spares(order)
+            and reason.rules_out(square, grid, poses) {
+          order.get(square.1) != square.0
+        }
+      }
+    }
+  } by {
+    reasons_are_sound(reason, square, grid, poses, order)
+  }
+
+  useful = reasons.filter(reason => all.any(square => reason.rules_out(square, grid, poses)))
+  prove every pose in poses {
+    every place in 0..poses.size {
+      if useful.is_empty() and grid.is_open(pose, place) {
+        not grid.rules_out(pose, place, poses, links)
+      }
+    }
+  } by {
+    he_sees_all_that_deduce_does(pose, place, grid, poses, clues)
+    prove all.has((pose, place))
+  }
+
+  useful.map(
+    reason => Step.ruling(reason, all.filter(square => reason.rules_out(square, grid, poses)))
+  )
+}
+
+fn all_reasons(poses: [Pose], clues: [Clue]) -> List<Reason> {
+  claim every reason: Reason { result.has(reason) == reason.is_among(poses, clues) }
+
+  clues.map(clue => Reason.clue(clue))
+    + squares(poses).map(square => Reason.only_place(square))
+    + squares(poses).map(square => Reason.only_pose(square))
+}
+
+spec fn Reason.is_among(self, poses: [Pose], clues: [Clue]) -> Bool {
+  match self {
+    :clue(clue) => clues.has(clue)
+    :only_place((pose, place)) | :only_pose((pose, place)) =>
+      poses.has(pose) and 0 <= place < poses.size
+  }
 }
 
 fn Reason.rules_out(self, square: Square, grid: Grid, poses: [Pose]) -> Bool {
@@ -51,9 +106,82 @@ fn Reason.rules_out(self, square: Square, grid: Grid, poses: [Pose]) -> Bool {
   }
 }
 
+proof fn reasons_are_sound(
+  reason: Reason,
+  square: Square,
+  grid: Grid,
+  poses: [Pose],
+  order: [Pose],
+) {
+  require is_order_of(order, poses) and grid.spares(order)
+  require squares(poses).has(square) and reason.rules_out(square, grid, poses)
+  require match reason {
+    :clue(clue) => clue.link(poses).holds_in(order)
+    :only_place(last) | :only_pose(last) => squares(poses).has(last)
+  }
+
+  claim order.get(square.1) != square.0
+
+  if reason is :only_place((pose, place)) {
+    prove order.find(pose) is some(at) and grid.is_open(pose, at)
+    prove order[place] == pose
+  }
+
+  if reason is :only_pose((pose, place)) {
+    prove poses.has(order[place]) and grid.is_open(order[place], place)
+    prove order[place] == pose
+  }
+}
+
+proof fn he_sees_all_that_deduce_does(
+  pose: Pose,
+  place: Size,
+  grid: Grid,
+  poses: [Pose],
+  clues: [Clue],
+) {
+  require poses.has(pose) and place < poses.size
+  claim if grid.is_open(pose, place)
+      and grid.rules_out(pose, place, poses, clues.map(clue => clue.link(poses))) {
+    any reason: Reason {
+      reason.is_among(poses, clues) and reason.rules_out((pose, place), grid, poses)
+    }
+  }
+
+  if not grid.is_open(pose, place) { return }
+  prove every other in poses {
+    if other != pose and grid.is_only_place(other, place, poses.size) {
+      Reason.only_place((other, place)).is_among(poses, clues)
+        and Reason.only_place((other, place)).rules_out((pose, place), grid, poses)
+    }
+  }
+
+  prove every other in 0..poses.size {
+    if other != place and grid.is_only_pose(pose, other, poses) {
+      Reason.only_pose((pose, other)).is_among(poses, clues)
+        and Reason.only_pose((pose, other)).rules_out((pose, place), grid, poses)
+    }
+  }
+
+  prove every clue in clues {
+    if grid.strands(clue.link(poses), pose, place, poses.size) {
+      Reason.clue(clue).is_among(poses, clues)
+        and Reason.clue(clue).rules_out((pose, place), grid, poses)
+    }
+  }
+}
+
 // Whether the link's other pose would be left with nowhere to go. Two poses can't share a place, so
 // this sees a little further than `deduce`, which can't change without dealing the tour afresh.
 fn forbids(link: Link, pose: Pose, place: Size, grid: Grid, places: Size) -> Bool {
+  claim every order: List<Pose> {
+    if result and order.size == places and link.holds_in(order) and grid.spares(order) {
+      order.find(pose) != place
+    }
+  }
+
+  claim if grid.strands(link, pose, place, places) { result }
+
   if link.first == pose {
     not any other in 0..places { has_room(link, place, other, grid) }
   } else if link.second == pose {
@@ -86,6 +214,8 @@ pub fn Step.size(self) -> Int {
 
 // A tie goes to the first.
 pub fn largest(steps: Steps) -> Step {
+  claim never panics
+  claim terminates
   claim steps.has(result) and steps.all(step => step.size() <= result.size())
 
   steps.max_by(step => step.size()) else panic("there's always a step")
