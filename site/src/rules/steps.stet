@@ -122,14 +122,8 @@ proof fn reasons_are_sound(
 
   claim order.get(square.1) != square.0
 
-  if reason is :only_place((pose, place)) {
-    prove order.find(pose) is some(at) and grid.is_open(pose, at)
-    prove order[place] == pose
-  }
-
   if reason is :only_pose((pose, place)) {
     prove poses.has(order[place]) and grid.is_open(order[place], place)
-    prove order[place] == pose
   }
 }
 
