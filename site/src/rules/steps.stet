@@ -227,7 +227,8 @@ pub fn Step.change(self) -> Change? {
 pub fn Step.words(self, poses: [Pose]) -> Text {
   match self {
     :mistake((pose, place)) => "Crossing out {pose.title} {place + 1} was a mistake."
-    :ruling(reason, ruled_out) => "{reason.words(poses)} On this grid, that rules out {ruled_out.size.with_noun("square", "squares")}."
+    :ruling(reason, ruled_out) => "{reason.words(poses)} On this grid, that rules out "
+      + "{ruled_out.size.with_noun("square", "squares")}."
     :finished => "You have finished. Only the right order is left."
   }
 }

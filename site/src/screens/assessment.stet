@@ -23,6 +23,7 @@ pub view Assessment(number: BillNumber, bill: Bill) {
   // This is a copy, so that another tab can't change a theory while he's performing it.
   var on_stage: List<Pose>? = none
 
+  // The order that shows while a card is lifted.
   var carried: List<Pose>? = none
 
   // The clerk's last step, with the grid that it was for.

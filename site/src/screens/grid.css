@@ -10,7 +10,7 @@
 thead span { display: inline-block; width: 1.5em; border-radius: 50%; background: var(--red); color: var(--paper); font: bold 0.85em / 1.5em var(--slab); }
 
 button { display: block; width: 100%; padding: 0; border-radius: 0; cursor: pointer; touch-action: manipulation; }
-button:focus-visible { position: relative; outline: 3px solid var(--ink); outline-offset: 0; }
+button:focus-visible { position: relative; z-index: 1; outline: 3px solid var(--ink); outline-offset: 0; }
 
 .square { position: relative; display: block; height: min(var(--rows-height) / var(--rows), 3rem); }
 .square svg { display: block; width: 100%; height: 100%; }

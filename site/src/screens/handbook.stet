@@ -38,9 +38,9 @@ view Method() {
       <h3>"The worksheet"</h3>
       <p>
         "The grid has a row for each pose and a column for each place. Press a square to cross it "
-        "out, and again to clear it. Choose Place first, and a press clears that square and crosses "
-        "out the rest of its row and column. With a keyboard, the arrows move about the grid, and "
-        "Space presses a square."
+        "out, and again to clear it. Choose " <b>"Place"</b>
+        " first, and a press clears that square and crosses out the rest of its row and column. "
+        "With a keyboard, the arrows move about the grid, and Space presses a square."
       </p>
       <p>
         "A pin records that one pose came before another, and replaces its reverse. It crosses out "
@@ -49,14 +49,16 @@ view Method() {
         "right or wrong."
       </p>
       <p>
-        "Wipe clears the grid and the pins. Undo takes back this tab's changes one at a time, until "
-        "you leave the bill or reload. On a phone, the bar along the bottom takes you about the bill."
+        <b>"Wipe"</b> " clears the grid and the pins. " <b>"Undo"</b>
+        " takes back this tab's changes one at a time, until you leave the bill or reload. "
+        "On a phone, the bar along the bottom takes you about the bill."
       </p>
     </div>
     <div>
       <h3>"The clerk's steps"</h3>
       <p>
-        "Show me a step asks the clerk about your grid. If you have crossed out a true square, he "
+        <b>"Show me a step"</b>
+        " asks the clerk about your grid. If you have crossed out a true square, he "
         "names it, and Accept clears it. Otherwise he gives one reason and rings what it rules out, "
         "and Accept crosses that out. When only the right order is left, he says so."
       </p>

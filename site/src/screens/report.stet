@@ -13,7 +13,7 @@ pub view ReportButton(case: Case) {
 
   <button on.click={@is_open = true}><Icon name={icons.scroll_text}/>"Report"</button>
   if @is_open {
-    <Leaflet title="The clerk's report" on.close={@is_open = false}>
+    <Leaflet title="The report" on.close={@is_open = false}>
       <ReportPages case={case}/>
     </Leaflet>
   }

@@ -37,4 +37,5 @@ em { color: var(--faded-ink); }
 @container (min-width: 15.5rem) {
   .pose-card { display: grid; grid-template-columns: 45% 1fr; gap: 0.4rem; align-items: center; font-size: 0.9rem; }
   .pose-card .plate { height: auto; }
+  .pose-card :global(.warning) { bottom: 0.4rem; left: 0.4rem; translate: none; }
 }

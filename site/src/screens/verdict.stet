@@ -27,7 +27,9 @@ pub view Settlement(case: Case, docket: Docket, on.leave) {
     }
   </div>
   <a class="button primary" href="?bill={docket.bill + 1}">"On to the next bill"</a>
-  <div class="afterwards">
+
+  // The verdict is read aloud, but the whole report mustn't be as it opens.
+  <div class="afterwards" aria-live="off">
     <button on.click={on.leave()}>"Look again"</button>
     <ReportButton case={case}/>
   </div>
