@@ -2,7 +2,7 @@
 
 A deduction puzzle, as a web page of HTML and SVG. A circus performer has ironed his shirt without taking it off. You are the insurance assessor, and must work out the order in which he did it.
 
-Click the parts of his shirt to put them under the glass, and turn him around to see the rest. Drag his poses into order (or use a card's handle, by tapping or with Space and the arrows), and have him perform your theory beside the evidence. The clerk will point out a flaw if you ask, at the cost of the gold seal, and the same help never counts twice. Twelve bills bring in scorches, a trapeze, a waistcoat and five witnesses, and then a tour makes up cases without end. Your theories, notes and seals are kept in the browser, and `?bill=9` opens bill 9.
+Click the parts of his shirt to put them under the glass, and turn him around to see the rest. Drag his poses into order (or use a card's handle, by tapping or with Space and the arrows), and have him perform your theory beside the evidence. The clerk will point out a flaw if you ask, at the cost of the gold seal, and the same help never counts twice. Each bill has a worksheet, with a grid to cross out and pins for your findings, on which the clerk will show you a step at the same price. Once a bill is settled, you can read his report. Twelve bills bring in scorches, a trapeze, a waistcoat and five witnesses, and then a tour makes up cases without end. Your theories, notes, worksheets and seals are kept in the browser, and `?bill=9` opens bill 9.
 
 It's written in Stet, whose pages are experimental. It has only been tried in Chromium.
 
@@ -23,15 +23,15 @@ It's written in Stet, whose pages are experimental. It has only been tried in Ch
 - A bill's number always names the same case, since theories, notes, seals and links go by it.
 - He performs, and the clerk judges, the order in which the cards lay when the button was pressed. A lifted card is put down where it's shown, and that theory is saved. Escape, Tab or a click anywhere else abandons the move.
 - Until a bill is settled, each different wrong order and each different remark of the clerk's counts exactly once, across reloads and tabs. "I can find nothing against it" is a remark too. A repeated order still gets its whole performance and verdict.
-- If remarks that have been heard apply to the theory, the clerk repeats the latest of them, free. He sells a new one only when none does. His last remark is on show whenever it applies.
+- If remarks that have been heard apply to the theory, the clerk repeats the latest of them, free. He sells a new one only when none does. His last remark on a theory is on show whenever it applies.
 - No seal, count, theory or note that an earlier release saved is lost or changed. Those releases didn't record what a count was for, so a repeat of that help counts as new.
 - A seal isn't lost or changed by a tab that's out of date, or by a browser that's killed.
 - The ledger starts from the one that earlier releases kept in plain local storage, and afterwards takes only new seals from there. It never writes there, so those releases don't see later work.
-- A tab on the last release drops what the counts were for when it saves. The page keeps a spare copy of the unsettled bills, and puts that back.
+- A tab on an earlier release drops some of what the counts were for when it saves. The page keeps spare copies of the unsettled bills, and puts that back.
 - A verdict opens with both shirts in view, and with the focus on its stamp.
 - The keyboard's focus can always be seen.
 - The glass names the poses that iron and crease a panel whenever they're done. Those words are the same whatever is on the cloth, so they give away no order.
-- In a window of 1366x650 or larger, the man, the glass, both buttons and all the cards' words show together, on every bill. The memo, statements and notes scroll within their sheet, which says when there's more.
+- In a window of 1366x650 or larger, the man, the glass, both buttons and all the cards' words show together, on every bill. The memo, statements and notes are on top of the worksheet at first, and scroll within their sheet, which says when there's more.
 
 The worksheet:
 
@@ -51,7 +51,10 @@ The worksheet:
 - The tour may repeat a shirt, as bill 50 does bill 12's. No bill is dealt afresh.
 - The programme lists only the season's seals. One from the tour is shown on its own bill.
 - Between two tabs, the later notes or theory win, and one of two saves within a few milliseconds may be lost.
-- A ledger that can't be read is set aside under another key, and the page starts afresh without a word.
+- "Only the right order is left" is taken to mean that every other square is crossed out. Until then the clerk goes on with bookkeeping, even if no other order would fit the open squares.
+- Undo can't tell that another tab has changed a square or a pin and then changed it back.
+- If a tab on the last release saves, a clue that was heard as a step may then show beside the cards as his last remark. That costs nothing.
+- A ledger or a worksheet that can't be read is set aside under another key, and the page starts afresh without a word.
 - The tour's search for a case has no limit. It ends for each of the first 100,000 bills.
 
 ## What's checked at run time
@@ -67,7 +70,9 @@ For every case that passes the check:
 - Exactly one order fits the uncovered panels and the statements.
 - Every wrong order leaves different marks on at least one panel, and the panels reported as different are just those that are.
 - The clerk has an objection to every wrong order, and none to the right one. It's true of what really happened, and comes from an uncovered panel or one of the bill's statements. It goes on applying to just the theories that go against it.
-- The remark on show is the last one in the ledger, just when that applies to the theory, whatever was saved.
+- The remark on show is his last one on a theory, just when that applies to the theory, whatever was saved.
+- On any grid, the clerk has a step. If a true square is crossed out, it names one. If just the true squares are open, it's "finished". Otherwise it rules out at least one square, all of them open and none true, and any clue that it cites is on an uncovered panel or is one of the bill's statements. That it rings *all* that its reason rules out is only tested.
+- Accepting any of his steps leaves fewer squares wrong, so his steps end at the right order from any grid. The report ends, and its answer is the right order.
 - Every scorch, on the evidence or at any point in a performance, has a shade on the case's chart, and each of those has a color.
 - The cards are the case's poses, once each, whatever theory was saved.
 
@@ -77,9 +82,11 @@ And besides:
 - Each witness's statement allows just the spacing that it should, such as exactly one pose between for the clown. No two poses share a name, a deed or a smell.
 - The elimination always ends, and doesn't panic.
 - If the tour deals a case, its cards don't start in the answer, and it has witnesses just when it has the waistcoat.
-- An entry in the ledger changes only its own part of its own bill. It settles the bill only if it's a performance that's entered as right, and the seal then never changes. Until then each wrong order and each remark is remembered, and adds one to its count just when it's new. A total of none earns gold, one or two silver, and more bronze. A bill with no docket starts with none of either.
-- The clerk answers with one of the remarks that apply, and with a new one only if none of them has been heard. Entering the same performance or question again adds nothing, whatever is entered in between. Giving the ledger the right order and remarks is only tested.
-- Putting back help from the spare copy changes no seal, count, theory or note. That the copy is kept up to date is only tested.
+- An entry in the ledger changes only its own part of its own bill. It settles the bill only if it's a performance that's entered as right, and the seal then never changes. Until then each wrong order, each remark and each step's subject is remembered, and adds one to its count just when it's new. A total of none earns gold, one or two silver, and more bronze. A bill with no docket starts with none of either.
+- The clerk answers with one of the remarks that apply, and with a new one only if none of them has been heard. Entering the same performance, question or step again adds nothing, whatever is entered in between. Giving the ledger the right order, remarks and steps is only tested.
+- Of the steps that apply, he chooses one that has been heard if there is one, and then one that rules out most. A step's clue is heard just when it has been heard as a remark, and a step doesn't change his last remark on a theory. Which steps share a subject, as all bookkeeping does, is only tested.
+- Crossing out, clearing, placing, pinning, unpinning and wiping each change just the squares and pins that they should. Taking a change back restores each square and pair of poses that's still as the change left it, and no other. A pin is broken just when its second pose doesn't come after its first.
+- Putting back help from the spare copies changes no seal, count, theory or note. That they're kept up to date is only tested.
 - Taking in an earlier release's seals adds each one that's missing, and changes no other seal and no notes.
 - The ledger's first unsettled bill is unsettled, and those that it passes over are settled.
 - The panel that's being looked at is on the side of him that shows.
@@ -96,18 +103,21 @@ And besides:
 - **That the focus can be seen,** by Chromium's pixels at each Tab stop of each screen, and that a verdict opens on both shirts, in five sizes of window.
 - **That the order on the screen is the one that's judged,** with a card held by the keys, its handle or the mouse, and a button pressed by a click, a tap, Enter or a script.
 - **That the page charges once,** by twelve drawn sessions of bill 1 in two tabs, against a plain model, and that no two remarks of a bill have the same words, on the first 100.
-- **That a bill fits a laptop.** Bills 1 to 18 and 152 are measured at 1366x650 with each panel under the glass, and four of them in 24 sizes of window. That's in Liberation Serif, and a player's font may be another.
-- The controls, the performance, what the page enters in the ledger, saving, two tabs at once, a tab that's out of date, a crash (as the loss of local storage), an earlier release's ledger, reduced motion, and fitting a phone.
+- **That a step rings all that it should,** by the ticket's cases, and for clues against a slow model, from drawn grids on the first 60 bills. The report takes the largest step each time on the first 200.
+- **That the worksheet gives nothing away.** The grid, the pins and the warnings are drawn by code that isn't given the case. A test compares the page after a right cross and a wrong one, and another looks for the report before a bill is settled.
+- **That the worksheet is kept, undone and charged for,** by six drawn sessions of bill 1 in two tabs, against a plain model.
+- **That a bill fits a laptop.** Bills 1 to 18 and 152 are measured at 1366x650 with each panel under the glass, and four of them in 24 sizes of window. With the grid open, bills 1, 12, 14 and 152 are measured at each of the clerk's steps, and two of them in 12 sizes. That's in Liberation Serif, and a player's font may be another.
+- The controls, the performance, what the page enters in the ledger, saving, two tabs at once, a tab that's out of date, a crash (as the loss of local storage), an earlier release's ledger, reduced motion, the warnings, and fitting a phone and getting about on it.
 
 ## The code
 
 | In site/src | |
 |-|-|
-| rules/ | The shirt, the clues, the deduction, the cases and the bills, with no vars or views. Start at case.stet. |
+| rules/ | The shirt, the clues, the deduction, the cases, the bills, the worksheet and the clerk's steps, with no vars or views. Start at case.stet. |
 | art/ | The puppet and his poses, the creases, the ring and the lettering |
-| screens/ | The poster, the assessment and the performance |
+| screens/ | The poster, the assessment with its worksheet, the performance and the report |
 | office.stet | What's saved in the browser |
 
 The scripts in test/ run screens/pixels.tests, for which host/screenshots.mjs decodes the screenshots.
 
-It uses Stet's look, icons, dialog, tabs and extra/sortable. It leaves out extra/zoomable, because the glass lays one panel out flat with its creases named, which panning over the picture wouldn't do. It leaves out tooltips too, since every control has its words on it.
+It uses Stet's look, icons, dialog, tabs, extra/sortable, and extra/data_table's rules for moving among cells. It leaves out the data table itself, whose columns are a record's fields and are at least 48 pixels wide, so that eight places wouldn't fit a phone. It leaves out extra/undo, which puts back a whole value and so would erase another tab's marks. It leaves out extra/zoomable, because the glass lays one panel out flat with its creases named, which panning over the picture wouldn't do. It leaves out tooltips too, since every control has its words on it.
