@@ -72,7 +72,7 @@ For every case that passes the check:
 - The clerk has an objection to every wrong order, and none to the right one. It's true of what really happened, and comes from an uncovered panel or one of the bill's statements. It goes on applying to just the theories that go against it.
 - The remark on show is his last one on a theory, just when that applies to the theory, whatever was saved.
 - On any grid, the clerk has a step. If a true square is crossed out, it names one. If just the true squares are open, it's "finished". Otherwise it rules out at least one square, all of them open and none true, and any clue that it cites is on an uncovered panel or is one of the bill's statements. That it rings *all* that its reason rules out is only tested.
-- Accepting any of his steps leaves fewer squares wrong, so his steps end at the right order from any grid. The report ends, and its answer is the right order.
+- Accepting any of his steps leaves fewer squares wrong, so his steps end at the right order from any grid. The report's steps come to an end, and any order that it gives is the right one.
 - Every scorch, on the evidence or at any point in a performance, has a shade on the case's chart, and each of those has a color.
 - The cards are the case's poses, once each, whatever theory was saved.
 
@@ -84,7 +84,7 @@ And besides:
 - If the tour deals a case, its cards don't start in the answer, and it has witnesses just when it has the waistcoat.
 - An entry in the ledger changes only its own part of its own bill. It settles the bill only if it's a performance that's entered as right, and the seal then never changes. Until then each wrong order, each remark and each step's subject is remembered, and adds one to its count just when it's new. A total of none earns gold, one or two silver, and more bronze. A bill with no docket starts with none of either.
 - The clerk answers with one of the remarks that apply, and with a new one only if none of them has been heard. Entering the same performance, question or step again adds nothing, whatever is entered in between. Giving the ledger the right order, remarks and steps is only tested.
-- Of the steps that apply, he chooses one that has been heard if there is one, and then one that rules out most. A step's clue is heard just when it has been heard as a remark, and a step doesn't change his last remark on a theory. Which steps share a subject, as all bookkeeping does, is only tested.
+- Of the steps that apply, he chooses one that has been heard if there is one, and then one that rules out most. A clue that's heard at either button is heard for both, and a step doesn't change his last remark on a theory. Which steps share a subject, as all bookkeeping does, is only tested.
 - Crossing out, clearing, placing, pinning, unpinning and wiping each change just the squares and pins that they should. Taking a change back restores each square and pair of poses that's still as the change left it, and no other. A pin is broken just when its second pose doesn't come after its first.
 - Putting back help from the spare copies changes no seal, count, theory or note. That they're kept up to date is only tested.
 - Taking in an earlier release's seals adds each one that's missing, and changes no other seal and no notes.
@@ -104,7 +104,7 @@ And besides:
 - **That the order on the screen is the one that's judged,** with a card held by the keys, its handle or the mouse, and a button pressed by a click, a tap, Enter or a script.
 - **That the page charges once,** by twelve drawn sessions of bill 1 in two tabs, against a plain model, and that no two remarks of a bill have the same words, on the first 100.
 - **That a step rings all that it should,** by the ticket's cases, and for clues against a slow model, from drawn grids on the first 60 bills. The report takes the largest step each time on the first 200.
-- **That the worksheet gives nothing away.** The grid, the pins and the warnings are drawn by code that isn't given the case. A test compares the page after a right cross and a wrong one, and another looks for the report before a bill is settled.
+- **That the worksheet gives nothing away.** The grid, the pins and the warnings are worked out from the marks and the cards alone. A test compares the page after a right cross and a wrong one, and another looks for the report before a bill is settled.
 - **That the worksheet is kept, undone and charged for,** by six drawn sessions of bill 1 in two tabs, against a plain model.
 - **That a bill fits a laptop.** Bills 1 to 18 and 152 are measured at 1366x650 with each panel under the glass, and four of them in 24 sizes of window. With the grid open, bills 1, 12, 14 and 152 are measured at each of the clerk's steps, and two of them in 12 sizes. That's in Liberation Serif, and a player's font may be another.
 - The controls, the performance, what the page enters in the ledger, saving, two tabs at once, a tab that's out of date, a crash (as the loss of local storage), an earlier release's ledger, reduced motion, the warnings, and fitting a phone and getting about on it.
