@@ -202,9 +202,10 @@ test "the papers say when there's more below, and only then" {
 // WCAG asks this of the sign that a control has the focus.
 const least_contrast = 3.0
 
+// The scripts may run at once, so the picture is named for the leaf that's on top.
 fn tab_and_photograph(tab: BrowserTab) {
   tab.press("tab")
-  photograph(tab, "focus")
+  photograph(tab, if tab.count(css(".worksheet")) > 0 { "worksheet" } else { "focus" })
 }
 
 // Presses Tab, and says whether enough paint changes around the control that it leaves to ring it.
@@ -231,33 +232,14 @@ fn loses_ring_at_tab(tab: BrowserTab, box: BoundingBox) -> Bool {
   changed >= thin_ring
 }
 
-test "the focus can be seen wherever Tab takes it, on every screen" {
-  browser_only()
-  set_time_limit(120s)
+fn open_for_tabbing() -> BrowserTab {
   tab = open_with_theory(1, [:flamingo, :teapot, :archer])
   tab.resize(1000, 1100, pixel_ratio)
   tab.set_reduced_motion(true)
-  match each(
-    "poster",
-    "assessment",
-    "Worksheet",
-    "pins",
-    "right",
-    "wrong",
-    "Book of poses",
-    "Programme",
-  ) {
-    "poster" => tab.visit("/")
-    "assessment" => {}
-    "pins" => helpers.pin(tab, "Archer", "Teapot")
-    "right" => perform(tab)
-    "wrong" => {
-      tab.visit("/?bill=2")
-      perform(tab)
-    }
-    button => tab.click(button)
-  }
+  tab
+}
 
+fn expect_ring_at_each_stop(tab: BrowserTab) {
   var visited = List<BoundingBox>(), unseen = List<Text>()
   tab_and_photograph(tab)
   loop {
@@ -271,4 +253,30 @@ test "the focus can be seen wherever Tab takes it, on every screen" {
   }
 
   expect unseen == []
+}
+
+test "the focus can be seen wherever Tab takes it, on every screen" {
+  browser_only()
+  set_time_limit(120s)
+  tab = open_for_tabbing()
+  match each("poster", "assessment", "right", "wrong", "Book of poses", "Programme") {
+    "poster" => tab.visit("/")
+    "assessment" => {}
+    "right" => perform(tab)
+    "wrong" => {
+      tab.visit("/?bill=2")
+      perform(tab)
+    }
+    leaflet => tab.click(leaflet)
+  }
+
+  expect_ring_at_each_stop(tab)
+}
+
+test "so can its ring on the worksheet, among the squares and among the pins" {
+  browser_only()
+  set_time_limit(120s)
+  tab = open_for_tabbing()
+  if each(false, true) { helpers.pin(tab, "Archer", "Teapot") } else { tab.click("Worksheet") }
+  expect_ring_at_each_stop(tab)
 }
