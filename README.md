@@ -30,6 +30,7 @@ It's written in Stet, whose pages are experimental. It has only been tried in Ch
 - A tab on an earlier release drops some of what the counts were for when it saves. The page keeps spare copies of the unsettled bills, and puts that back.
 - A verdict opens with both shirts in view, and with the focus on its stamp.
 - The keyboard's focus can always be seen.
+- The red stripes reach the bottom of the window, however tall it is.
 - The glass names the poses that iron and crease a panel whenever they're done. Those words are the same whatever is on the cloth, so they give away no order.
 - In a window of 1366x650 or larger, the man, the glass, both buttons and all the cards' words show together, on every bill. The memo, statements and notes are on top of the worksheet at first, and scroll within their sheet, which says when there's more.
 
@@ -45,6 +46,14 @@ The worksheet:
 - Each mistake, each clue, bookkeeping as a whole and "finished" count once each. A clue is paid for once, at either button. A step isn't a remark on the theory, so it doesn't change the remark that's on show.
 - A settled bill has a report, of the largest step each time from a blank grid. Reading it changes nothing.
 - At 1366x650 or larger, the whole grid and a step show beside the man, the glass, the buttons and the cards, and the statements and the pins are one press away. In a narrow window, one tap goes to the man, the glass, the statements, the worksheet or the cards.
+
+The shirt laid flat:
+
+- "Lay it out flat" opens a leaflet of all ten panels, each with its name, its picture and its marks in words, the newest crease first. A mark is one crease or one scorch. The panels go from most marks to fewest, and ties keep the order of the glass's tabs. One line gives the totals.
+- The leaflet tells no more than the glass does. A panel under the waistcoat is shown covered, is placed as if it had no marks, and adds nothing to the totals, whose line says so. Its true place or the true totals would give away what's hidden.
+- Choosing a panel closes the leaflet and puts that panel under the glass, turning him around if need be. Closing it in any other way leaves the glass as it was. Either way, the focus returns to the button.
+- Looking is free. It changes no seal, count, theory, note or worksheet, and the leaflet is the same whatever those say.
+- At 1366x650 or larger, all ten panels show without scrolling. In a narrow window the leaflet may scroll down, but never sideways.
 
 ## Limits
 
