@@ -40,6 +40,10 @@ pub fn open_with_docket(docket: Docket) -> BrowserTab {
   tab
 }
 
+pub fn all_that_is_saved(tab: BrowserTab) -> List<Text?> {
+  tab.stored_keys(:unsent).map(key => tab.stored(:unsent, key))
+}
+
 pub fn open_worksheet(bill: Int) -> BrowserTab {
   tab = open_tab("/?bill={bill}")
   tab.click("Worksheet")

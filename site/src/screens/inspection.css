@@ -6,6 +6,7 @@
 
 @keyframes spin { from { scale: 0.05 1; } }
 
+header { display: flex; flex-wrap: wrap; align-items: center; justify-content: space-between; gap: 0.6rem 0.4rem; }
 .close-up { display: flex; flex: 1; flex-direction: column; gap: 0.5rem; padding: 0; }
 .close-up :global(.swatch) { flex: 1 0 11rem; min-height: 0; }
 dl { display: grid; grid-template-columns: auto 1fr; gap: 0 0.6rem; margin: 0; font-size: 0.92rem; }

@@ -8,6 +8,7 @@ import ../art/stance { Stance }
 import ../art/swatch { CoveredSwatch, Swatch }
 import ../rules/case { Case }
 import ../rules/poses { Panel, rumples }
+import ./flat { LayFlatButton }
 import ./parts { PoseName, Stage }
 import ./patter { remark_on }
 
@@ -87,7 +88,10 @@ pub view Glass(case: Case, edit gaze: Gaze) {
   live rumplers = case.poses.filter(pose => rumples(pose, @panel))
 
   <section id="glass" class="sheet glass" tabindex="-1">
-    <h2>"Under the glass"</h2>
+    <header>
+      <h2>"Under the glass"</h2>
+      <LayFlatButton case={case} on.choose={@gaze.look_at(value)}/>
+    </header>
     <tabs.Tabs
       id="panels"
       class="panel-tabs"

@@ -40,8 +40,8 @@ pub view Masthead(number: Int, bill: Bill) {
   }
 }
 
-pub view Leaflet(title: Str, on.close, children: view()) {
-  <dialog.Dialog class="leaflet" aria-label={title} on.close={on.close()}>
+pub view Leaflet(title: Str, is_broad: Bool = false, on.close, children: view()) {
+  <dialog.Dialog class="leaflet" class.broad={is_broad} aria-label={title} on.close={on.close()}>
     <header><h2>{title}</h2><button on.click={on.close()}>"Close"</button></header>
     children()
   </dialog.Dialog>

@@ -1,11 +1,7 @@
-import test_tabs { BrowserTab, css, open_tab }
-import ./helpers { cross, crosses, open_with_theory, perform, squares_that_are }
+import test_tabs { css, open_tab }
+import ./helpers { all_that_is_saved, cross, crosses, open_with_theory, perform, squares_that_are }
 
 with test_tabs
-
-fn all_that_is_saved(tab: BrowserTab) -> List<Text?> {
-  tab.stored_keys(:unsent).map(key => tab.stored(:unsent, key))
-}
 
 test "there's no report before a bill is settled, even after a wrong performance" {
   tab = open_tab("/?bill=12")
