@@ -1,4 +1,5 @@
 // The leaflet that shows all ten panels side by side.
+import browser
 import icons { Icon }
 import ../art/swatch { CoveredSwatch, Swatch, describe }
 import ../rules/case { Case }
@@ -16,7 +17,12 @@ pub view LayFlatButton(case: Case, on.choose: Panel) {
     Window.focus("lay-flat")
   }
 
-  <button id="lay-flat" class="lay-flat" on.click={@is_open = true}>
+  <button
+    id="lay-flat"
+    class="lay-flat"
+    on.click={@is_open = true}
+    on.mount={window.on_mousedown(press => keep_the_focus(press))}
+  >
     <Icon name={icons.layout_grid}/>"Lay it out flat"
   </button>
   if @is_open {
@@ -30,6 +36,12 @@ pub view LayFlatButton(case: Case, on.choose: Panel) {
       />
     </Leaflet>
   }
+}
+
+// The second half of a double click on a panel lands on whatever the leaflet covered. Stet drops
+// that click, but its press would still take the focus.
+fn keep_the_focus(press: MouseEvent) {
+  if press.detail > 1 and document.active_element?.id == "lay-flat" { press.prevent_default() }
 }
 
 view FlatShirt(case: Case, on.choose: Panel) {

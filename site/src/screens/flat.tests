@@ -159,3 +159,16 @@ test "opening it abandons a lifted card's move, and keeps the clerk's step" {
   expect all_that_is_saved(tab) == saved
   expect lesson.size == 1 and tab.texts(css(".lesson q")) == lesson
 }
+
+test "a double click on a panel doesn't go through to the button that lies under it" {
+  tab = open_tab("/?bill=17")
+  tab.resize(1366, 650)
+  button = tab.bounding_box("Have him perform it")
+  tab.click("Lay it out flat")
+  last = css(".spread li:last-child button")
+  corner = tab.bounding_box(last)
+  tab.point_at(last, button.x - corner.x + 20.0, button.y - corner.y + 10.0)
+  tab.double_click(last)
+  expect all_that_is_saved(tab) == [] and under_the_glass(tab) == "left cuff"
+  expect tab.is_focused("Lay it out flat")
+}
