@@ -28,7 +28,11 @@ fn expect_all_in_view(tab: BrowserTab, width: Int, height: Int) {
   expect cut_off(tab, width, height) == []
   expect tab.bounding_box(css(".hoarding")).height <= F64(height)
   expect are_framed(tab, ".claimant .man", ".claimant")
-  expect are_framed(tab, ".glass :is([role=tab], .swatch, dt, .pose-name, p, figure)", ".glass")
+  expect are_framed(
+    tab,
+    ".glass :is(button, [role=tab], .swatch, dt, .pose-name, p, figure)",
+    ".glass",
+  )
   expect are_framed(tab, ".pose-card :is(h3, em, b, span)", ".pose-card")
   turn = tab.bounding_box("Turn him around")
   expect not tab.bounding_boxes(css(".claimant .slipper")).any(foot => foot.overlaps(turn))
@@ -151,4 +155,26 @@ test "every pin of the largest bill is one press away, and they scroll within th
   tab.focus("Remove Scorpion before Pretzel")
   expect are_framed(tab, ".pinboard li:last-child", ".worksheet")
   expect_all_in_view(tab, 1366, 650)
+}
+
+fn expect_whole_shirt_in_view(tab: BrowserTab, width: Int, height: Int) {
+  window = BoundingBox { x: 0.0, y: 0.0, width: F64(width), height: F64(height) }
+  expect contains(window, tab.bounding_box(css("dialog")))
+  expect are_framed(tab, "dialog :is(header, .totals, .tile)", "dialog")
+  expect are_framed(tab, ".tile :is(b, .swatch, .words)", ".tile")
+  expect not tab.overflows_horizontally(css("dialog, .tile, .words"))
+  expect tab.bounding_boxes(css(".tile .swatch")).count(box => box.height >= 140.0) == 10
+}
+
+test "laid flat, all ten panels and their words show at 1366x650 and larger" {
+  set_time_limit(120s)
+  tab = open_tab("/?bill={each(1, 4, 12, 17, 152)}")
+  tab.set_reduced_motion(true)
+  tab.click("Lay it out flat")
+  for width in [1366, 1552, 2560] {
+    for height in [650, 865, 1440] {
+      tab.resize(width, height)
+      expect_whole_shirt_in_view(tab, width, height)
+    }
+  }
 }

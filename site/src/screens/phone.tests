@@ -1,5 +1,5 @@
 // Getting about a bill on a phone.
-import test_tabs { BrowserTab, css, open_blank_tab }
+import test_tabs { BrowserTab, css, open_blank_tab, wait }
 import ./helpers { are_framed }
 
 with test_tabs
@@ -58,7 +58,7 @@ test "a signpost takes the focus along, and Tab never leaves it under the bar" {
   tab = open_on_phone(12)
   tab.press_in("Glass", "enter")
   expect tab.is_focused(css(".glass"))
-  for _ in 0..22 {
+  for _ in 0..23 {
     tab.press("tab")
     expect are_in_view(tab, ":focus")
   }
@@ -69,4 +69,23 @@ test "the bar counts the pins that the cards break, since those are a screen apa
   tab.type("The earlier pose", "Teapot")
   tab.tap("Pin it")
   expect tab.texts(css(".signposts .warning")) == ["1 pin broken"]
+}
+
+test "laid flat, the shirt never scrolls sideways, and a tap chooses its last panel" {
+  set_time_limit(120s)
+  (bill, last) = each((12, "tail"), (17, "left cuff"))
+  tab = open_on_phone(bill)
+  tab.set_reduced_motion(true)
+  tab.tap("Lay it out flat")
+  for width in [320, 768, 390] {
+    tab.resize(width, 800)
+    leaflet = tab.bounding_box(css("dialog"))
+    expect leaflet.x >= 0.0 and leaflet.x + leaflet.width <= F64(width)
+    expect not tab.overflows_horizontally(css("html, dialog, .spread, .tile, .words"))
+  }
+
+  wait(1s)  // It lies where the button was, so a tap at once would be half of a double tap.
+  tab.tap(css(".spread li:last-child button"))
+  expect tab.texts(css(".glass [aria-selected=true]")) == [last]
+  expect tab.is_focused("Lay it out flat") and are_in_view(tab, ":focus")
 }

@@ -180,6 +180,20 @@ test "each difference in a verdict can be seen, on the men and side by side" {
   }
 }
 
+test "each mark can be seen on the shirt laid flat, and each crossing" {
+  browser_only()
+  set_time_limit(120s)
+  (bill, width, height) = each((17, 1366, 650), (12, 1366, 650), (17, 390, 1200))
+  tab = open_tab("/?bill={bill}")
+  tab.resize(width, height, pixel_ratio)
+  legend = read_legend(tab)
+  tab.click("Lay it out flat")
+  photograph(tab, "flat")
+  for index, panel in tab.texts(css(".tile b")) {
+    expect_swatch_painted(tab, legend, ".spread li:nth-child({index + 1}) .swatch", panel)
+  }
+}
+
 // The label is a dark band along the foot of the sheet.
 fn says_there_is_more(tab: BrowserTab) -> Bool {
   photograph(tab, "papers")
@@ -202,10 +216,11 @@ test "the papers say when there's more below, and only then" {
 // WCAG asks this of the sign that a control has the focus.
 const least_contrast = 3.0
 
-// The scripts may run at once, so the picture is named for the leaf that's on top.
+// The scripts may run at once, so the picture is named for what's on top.
 fn tab_and_photograph(tab: BrowserTab) {
   tab.press("tab")
-  photograph(tab, if tab.count(css(".worksheet")) > 0 { "worksheet" } else { "focus" })
+  on_top = ["spread", "worksheet"].first_where(part => tab.count(css(".{part}")) > 0)
+  photograph(tab, on_top else "focus")
 }
 
 // Presses Tab, and says whether enough paint changes around the control that it leaves to ring it.
@@ -278,5 +293,13 @@ test "so can its ring on the worksheet, among the squares and among the pins" {
   set_time_limit(120s)
   tab = open_for_tabbing()
   if each(false, true) { helpers.pin(tab, "Archer", "Teapot") } else { tab.click("Worksheet") }
+  expect_ring_at_each_stop(tab)
+}
+
+test "so can its ring on each panel of the shirt laid flat" {
+  browser_only()
+  set_time_limit(120s)
+  tab = open_for_tabbing()
+  tab.click("Lay it out flat")
   expect_ring_at_each_stop(tab)
 }
