@@ -21,6 +21,11 @@ pub view Handbook(poses: [Pose]) {
           "The same theory or word only counts once."
         </p>
         <p>
+          <b>"Lay it out flat"</b>
+          ", by the glass, shows all ten panels side by side, from most marks to fewest. Choose one "
+          "to put it under the glass. Looking is free, but the waistcoat stays on."
+        </p>
+        <p>
           "To move a card, drag it, or tap its handle and then its new place. With a keyboard, "
           "press Space on the handle, use the arrows, and press Space again."
         </p>

@@ -42,3 +42,10 @@ test "the handbook explains each of the worksheet's controls by its name" with t
     expect tab.has_text(css(".method"), name)
   }
 }
+
+test "the handbook says that the shirt can be laid out flat, for nothing" with test_tabs {
+  tab = open_tab("/?bill=1")
+  tab.click("Book of poses")
+  expect tab.has_text(css(".duties"), "Lay it out flat, by the glass, shows all ten panels")
+  expect tab.has_text(css(".duties"), "Looking is free")
+}
