@@ -28,6 +28,7 @@
 :root:has(.signposts) { scroll-padding-bottom: calc(var(--signposts-height) + 0.5rem); }
 
 body {
+  min-height: 100dvh;
   background: repeating-linear-gradient(90deg, var(--red) 0 4rem, #99171e 4rem 8rem);
   color: var(--ink);
   line-height: 1.3;
