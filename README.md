@@ -2,7 +2,7 @@
 
 A deduction puzzle, as a web page of HTML and SVG. A circus performer has ironed his shirt without taking it off. You are the insurance assessor, and must work out the order in which he did it.
 
-Click the parts of his shirt to put them under the glass, and turn him around to see the rest. Drag his poses into order (or use a card's handle, by tapping or with Space and the arrows), and have him perform your theory beside the evidence. The clerk will point out a flaw if you ask, at the cost of the gold seal, and the same help never counts twice. Each bill has a worksheet, with a grid to cross out and pins for your findings, on which the clerk will show you a step at the same price. Once a bill is settled, you can read his report. Twelve bills bring in scorches, a trapeze, a waistcoat and five witnesses, and then a tour makes up cases without end. Your theories, notes, worksheets and seals are kept in the browser, and `?bill=9` opens bill 9.
+Click the parts of his shirt to put them under the glass, and turn him around to see the rest, or lay it out flat to compare all ten panels. Drag his poses into order (or use a card's handle, by tapping or with Space and the arrows), and have him perform your theory beside the evidence. The clerk will point out a flaw if you ask, at the cost of the gold seal, and the same help never counts twice. Each bill has a worksheet, with a grid to cross out and pins for your findings, on which the clerk will show you a step at the same price. Once a bill is settled, you can read his report. Twelve bills bring in scorches, a trapeze, a waistcoat and five witnesses, and then a tour makes up cases without end. Your theories, notes, worksheets and seals are kept in the browser, and `?bill=9` opens bill 9.
 
 It's written in Stet, whose pages are experimental. It has only been tried in Chromium.
 
@@ -83,6 +83,7 @@ For every case that passes the check:
 - On any grid, the clerk has a step. If a true square is crossed out, it names one. If just the true squares are open, it's "finished". Otherwise it rules out at least one square, all of them open and none true, and any clue that it cites is on an uncovered panel or is one of the bill's statements. That it rings *all* that its reason rules out is only tested.
 - Accepting any of his steps leaves fewer squares wrong, so his steps end at the right order from any grid. The report's steps come to an end, and any order that it gives is the right one.
 - Every scorch, on the evidence or at any point in a performance, has a shade on the case's chart, and each of those has a color.
+- Laid flat, the shirt has each panel once, with its own marks unless the waistcoat covers it. They go from most marks on show to fewest, with ties in the order of the panels, and the totals are those of the marks on show. Two shirts that differ only under the waistcoat give the same panels, order and totals.
 - The cards are the case's poses, once each, whatever theory was saved.
 
 And besides:
@@ -115,8 +116,9 @@ And besides:
 - **That a step rings all that it should,** by the ticket's cases, and for clues against a slow model, from drawn grids on the first 60 bills. The report takes the largest step each time on the first 200.
 - **That the worksheet gives nothing away.** The grid, the pins and the warnings are worked out from the marks and the cards alone. A test compares the page after a right cross and a wrong one, and another looks for the report before a bill is settled.
 - **That the worksheet is kept, undone and charged for,** by six drawn sessions of bill 1 in two tabs, against a plain model.
+- **That the leaflet shows what's proved of it, and is free.** Its line and its order are read back on bills 1, 4, 12 and 17, and each picture and its words are compared with the glass on bills 9 and 17. It's worked out from the case alone, and on bill 1 all that's saved is compared before and after a look. It's measured on five bills in nine sizes from 1366x650 up, and on two in three narrow ones. On bills 12 and 17, Chromium's pixels show each crease cutting the older ones.
 - **That a bill fits a laptop.** Bills 1 to 18 and 152 are measured at 1366x650 with each panel under the glass, and four of them in 24 sizes of window. With the grid open, bills 1, 12, 14 and 152 are measured at each of the clerk's steps, and two of them in 12 sizes. That's in Liberation Serif, and a player's font may be another.
-- The controls, the performance, what the page enters in the ledger, saving, two tabs at once, a tab that's out of date, a crash (as the loss of local storage), an earlier release's ledger, reduced motion, the warnings, and fitting a phone and getting about on it.
+- The controls, the performance, what the page enters in the ledger, saving, two tabs at once, a tab that's out of date, a crash (as the loss of local storage), an earlier release's ledger, reduced motion, the warnings, the stripes, and fitting a phone and getting about on it.
 
 ## The code
 
@@ -124,7 +126,7 @@ And besides:
 |-|-|
 | rules/ | The shirt, the clues, the deduction, the cases, the bills, the worksheet and the clerk's steps, with no vars or views. Start at case.stet. |
 | art/ | The puppet and his poses, the creases, the ring and the lettering |
-| screens/ | The poster, the assessment with its worksheet, the performance and the report |
+| screens/ | The poster, the assessment with its worksheet and the shirt laid flat, the performance and the report |
 | office.stet | What's saved in the browser |
 
 The scripts in test/ run screens/pixels.tests, for which host/screenshots.mjs decodes the screenshots.
