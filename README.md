@@ -72,33 +72,50 @@ A case can only be made by `Case.of`. On every call, that checks that there are 
 
 ## What's proved
 
-The proofs are about values. They stop where a value is drawn, worded or saved.
+The proofs are about the rules, and stop where something is drawn, worded or saved. It's only tested that the page gives those rules the right order, verdict, remarks and steps, and shows their answers.
 
-For every case that passes the check:
+Of every case that passes the check:
 
 - Exactly one order fits the uncovered panels and the statements.
 - Every wrong order leaves different marks on at least one panel, and the panels reported as different are just those that are.
-- The clerk has an objection to every wrong order, and none to the right one. It's true of what really happened, and comes from an uncovered panel or one of the bill's statements. It goes on applying to just the theories that go against it.
-- The remark on show is his last one on a theory, just when that applies to the theory, whatever was saved.
-- On any grid, the clerk has a step. If a true square is crossed out, it names one. If just the true squares are open, it's "finished". Otherwise it rules out at least one square, all of them open and none true, and any clue that it cites is on an uncovered panel or is one of the bill's statements. That it rings *all* that its reason rules out is only tested.
-- Accepting any of his steps leaves fewer squares wrong, so his steps end at the right order from any grid. The report's steps come to an end, and any order that it gives is the right one.
-- Every scorch, on the evidence or at any point in a performance, has a shade on the case's chart, and each of those has a color.
-- Laid flat, the shirt has each panel once, with its own marks unless the waistcoat covers it. They go from most marks on show to fewest, with ties in the order of the panels, and the totals are those of the marks on show. Two shirts that differ only under the waistcoat give the same panels, order and totals.
 - The cards are the case's poses, once each, whatever theory was saved.
+- Every scorch, on the evidence or at any point in a performance, has a shade on the case's chart, and each of those has a color.
+- Laid flat, the shirt has each panel once, with its own marks unless the waistcoat covers it. They go from most marks on show to fewest, with ties in the order of the glass's tabs, and the totals count just the marks on show. What's under the waistcoat makes no difference to any of that.
+
+Of the clerk, on those cases:
+
+- He has an objection to every wrong order, and none to the right one. It's true of what really happened, and comes from an uncovered panel or one of the bill's statements. It goes on applying to just the theories that go against it.
+- His last remark on a theory is on show when it applies to the cards, and not otherwise.
+- He has a step for any grid. If a true square is crossed out, he names one. If just the true squares are open, he says "finished". Otherwise he rules out at least one open square, and never a true one. Any clue that he cites is on an uncovered panel or is one of the bill's statements.
+- Accepting any of his steps leaves fewer squares wrong, so his steps end at the right order from any grid. The report's steps come to an end, and any order that it gives is the right one.
+- From his list of steps for a grid, he chooses one that has been heard if he can, and then one that rules out most.
+
+Two things about his steps are only tested. One is that the squares he rings are just those that his reason rules out. The other is that his list leaves out no step that applies, so that he never sells a new step when one that has been heard would do.
+
+Of seals and counts:
+
+- Whatever is saved in the ledger, such as a note, a theory or a performance, changes only its own part of its own bill.
+- Only a right performance settles a bill, and its seal then never changes.
+- A bill's counts start at none. Until it's settled, each new wrong order, remark or step adds one. A total of none earns gold, one or two silver, and more bronze.
+- Repeating a performance, a question or a step adds nothing, whatever comes in between. Which steps count as the same, as all bookkeeping does, is only tested.
+- The clerk gives a remark that applies, and a new one only if none that applies has been heard.
+- A clue that's heard at either button is heard for both, and a step doesn't change his last remark on a theory.
+- Putting back help from the spare copies changes no seal, count, theory or note. That the copies are up to date, and that all of the help comes back, is only tested.
+- Taking in an earlier release's seals adds each one that's missing, and changes no other seal and no notes.
+- The bill to go on to is the first that's unsettled.
+
+Of the worksheet:
+
+- Crossing out, clearing, placing, pinning, unpinning and wiping each change just the squares and pins that they should.
+- Undo restores each square and pin that the change touched, unless it now differs from how the change left it. It alters nothing else.
+- A pin is broken just when its second pose doesn't come after its first.
 
 And besides:
 
 - The shirt starts with no marks. A pose wipes one panel and creases three others, whatever came before it. Three poses scorch, the iron cools by one shade or by three, and no scorch is ironed out.
 - Each witness's statement allows just the spacing that it should, such as exactly one pose between for the clown. No two poses share a name, a deed or a smell.
-- The elimination always ends, and doesn't panic.
-- If the tour deals a case, its cards don't start in the answer, and it has witnesses just when it has the waistcoat.
-- An entry in the ledger changes only its own part of its own bill. It settles the bill only if it's a performance that's entered as right, and the seal then never changes. Until then each wrong order, each remark and each step's subject is remembered, and adds one to its count just when it's new. A total of none earns gold, one or two silver, and more bronze. A bill with no docket starts with none of either.
-- The clerk answers with one of the remarks that apply, and with a new one only if none of them has been heard. Entering the same performance, question or step again adds nothing, whatever is entered in between. Giving the ledger the right order, remarks and steps is only tested.
-- Of the steps that apply, he chooses one that has been heard if there is one, and then one that rules out most. A clue that's heard at either button is heard for both, and a step doesn't change his last remark on a theory. Which steps share a subject, as all bookkeeping does, is only tested.
-- Crossing out, clearing, placing, pinning, unpinning and wiping each change just the squares and pins that they should. Taking a change back restores each square and pair of poses that's still as the change left it, and no other. A pin is broken just when its second pose doesn't come after its first.
-- Putting back help from the spare copies changes no seal, count, theory or note. That they're kept up to date is only tested.
-- Taking in an earlier release's seals adds each one that's missing, and changes no other seal and no notes.
-- The ledger's first unsettled bill is unsettled, and those that it passes over are settled.
+- The elimination that checks a case always ends, and doesn't panic.
+- If the tour deals a case, its answer isn't the alphabetical order in which the cards start, and it has witnesses just when it has the waistcoat.
 - The panel that's being looked at is on the side of him that shows.
 - Every scorch of the poster's act has a color.
 
@@ -113,7 +130,7 @@ And besides:
 - **That the focus can be seen,** by Chromium's pixels at each Tab stop of each screen, and that a verdict opens on both shirts, in five sizes of window.
 - **That the order on the screen is the one that's judged,** with a card held by the keys, its handle or the mouse, and a button pressed by a click, a tap, Enter or a script.
 - **That the page charges once,** by twelve drawn sessions of bill 1 in two tabs, against a plain model, and that no two remarks of a bill have the same words, on the first 100.
-- **That a step rings all that it should,** by the ticket's cases, and for clues against a slow model, from drawn grids on the first 60 bills. The report takes the largest step each time on the first 200.
+- **That a step rings just what its reason rules out,** by the ticket's cases, and for clues against a slow model, from drawn grids on the first 60 bills. That no step is left off his list rests on cases worked by hand. The report takes the largest on that list each time, on the first 200.
 - **That the worksheet gives nothing away.** The grid, the pins and the warnings are worked out from the marks and the cards alone. A test compares the page after a right cross and a wrong one, and another looks for the report before a bill is settled.
 - **That the worksheet is kept, undone and charged for,** by six drawn sessions of bill 1 in two tabs, against a plain model.
 - **That the leaflet shows what's proved of it, and is free.** Its line and its order are read back on bills 1, 4, 12 and 17, and each picture and its words are compared with the glass on bills 9 and 17. It's worked out from the case alone, and on bill 1 all that's saved is compared before and after a look. It's measured on five bills in nine sizes from 1366x650 up, and on two in three narrow ones. On bills 12 and 17, Chromium's pixels show each crease cutting the older ones.
