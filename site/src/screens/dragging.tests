@@ -1,0 +1,122 @@
+// Dragging the cards, in windows where they wrap and the page has to scroll.
+import test_tabs { BoundingBox, BrowserTab, css, open_blank_tab, wait }
+import ./helpers { card_titles, perform }
+
+with test_tabs
+
+type Hand = finger | mouse
+
+// A point of the window.
+data Spot { x: F64, y: F64 }
+
+fn middle_of(box: BoundingBox) -> Spot {
+  Spot { x: box.x + box.width / 2.0, y: box.y + box.height / 2.0 }
+}
+
+fn open_at_the_cards(bill: Int, width: Int, height: Int, hand: Hand) -> BrowserTab {
+  tab = open_blank_tab()
+  if hand == :finger { tab.add_touch_screen() }
+  tab.resize(width, height)
+  tab.visit("/?bill={bill}")
+  tab.set_frame_rate(10)
+  if tab.count(css(".signposts")) > 0 { tab.click("Cards") }
+  tab
+}
+
+fn Hand.lift(self, tab: BrowserTab, at: Spot) {
+  table = tab.bounding_box(css(".cards"))
+  match self {
+    :finger => {
+      tab.finger_down(css(".cards"), at.x - table.x, at.y - table.y)
+      wait(600ms)
+    }
+    :mouse => {
+      tab.point_at(css(".cards"), at.x - table.x, at.y - table.y)
+      tab.pointer_down()
+      for nudge in [6.0, 0.0] { @move(tab, Spot { ..at, x: at.x + nudge }) }
+    }
+  }
+}
+
+fn Hand.move(self, tab: BrowserTab, to: Spot) {
+  table = tab.bounding_box(css(".cards"))
+  match self {
+    :finger => tab.finger_move(css(".cards"), to.x - table.x, to.y - table.y)
+    :mouse => tab.point_at(css(".cards"), to.x - table.x, to.y - table.y)
+  }
+}
+
+fn Hand.let_go(self, tab: BrowserTab) {
+  if self == :finger { tab.finger_up() } else { tab.pointer_up() }
+  wait(500ms)
+}
+
+// The places' numbers start at 1, as the cards' do.
+fn middle_of_place(tab: BrowserTab, place: Int) -> Spot {
+  middle_of(tab.bounding_box(css(".cards li:nth-child({place})")))
+}
+
+fn gap_is_at(tab: BrowserTab, place: Int) -> Bool {
+  tab.count(css(".cards > .sortable-gap:nth-child({place} of :not(.lifted))")) == 1
+}
+
+fn how_far_scrolled(tab: BrowserTab) -> F64 { -tab.bounding_box(css("html")).y }
+
+// Drags a card to the middle of another, and expects the page to stay still.
+fn Hand.drag(self, tab: BrowserTab, from: Int, to: Int, pauses: Int = 0) {
+  (start, end) = (middle_of_place(tab, from), middle_of_place(tab, to))
+  scrolled = how_far_scrolled(tab)
+  @lift(tab, start)
+  for pause in 1..=pauses {
+    share = F64(pause) / F64(pauses + 1)
+    @move(tab, Spot {
+      x: start.x + (end.x - start.x) * share,
+      y: start.y + (end.y - start.y) * share,
+    })
+
+    wait(200ms)
+    expect how_far_scrolled(tab) == scrolled
+  }
+
+  @move(tab, end)
+  @let_go(tab)
+  expect how_far_scrolled(tab) == scrolled
+}
+
+test "on a phone, a card from the short last row lands where it's dropped, slowly or quickly" {
+  set_time_limit(120s)
+  (bill, last, order) = each(
+    (7, 7, "Archer, Bat, Flamingo, Limbo, Magistrate, Teapot, Owl"),
+    (2, 4, "Archer, Concertina, Teapot, Pretzel"),
+  )
+
+  tab = open_at_the_cards(bill, 390, 800, :finger)
+  Hand.finger.drag(tab, last, last - 1, pauses: each(0, 5))
+  expect card_titles(tab).join(", ") == order
+  tab.reload()
+  expect card_titles(tab).join(", ") == order
+}
+
+test "the gap rests under a mouse that moves a pixel to and fro, and the card lands there" {
+  set_time_limit(120s)
+  tab = open_at_the_cards(12, 800, 900, :mouse)
+  fifth = middle_of_place(tab, 5)
+  Hand.mouse.lift(tab, middle_of_place(tab, 8))
+  for wobble in [0.0, 1.0, 0.0, -1.0, 0.0] {
+    Hand.mouse.move(tab, Spot { ..fifth, x: fifth.x + wobble })
+    expect gap_is_at(tab, 5)
+  }
+
+  Hand.mouse.let_go(tab)
+  expect card_titles(tab).join(", ")
+    == "Archer, Bat, Concertina, Limbo, Scorpion, Magistrate, Owl, Pretzel"
+}
+
+test "three drags on a phone settle bill 7 with gold" {
+  set_time_limit(120s)
+  tab = open_at_the_cards(7, 390, 800, :finger)
+  for (from, to) in [(1, 7), (2, 1), (3, 5)] { Hand.finger.drag(tab, from, to) }
+  expect card_titles(tab).join(", ") == "Flamingo, Bat, Magistrate, Owl, Limbo, Teapot, Archer"
+  perform(tab)
+  expect tab.is_visible("Claim settled") and tab.is_visible(css(".seal-gold"))
+}
