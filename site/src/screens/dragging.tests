@@ -1,5 +1,8 @@
 // Dragging the cards, in windows where they wrap and the page has to scroll.
+import json
+import random
 import test_tabs { BoundingBox, BrowserTab, css, open_blank_tab, wait }
+import ../rules/worksheet { Pin, Worksheet }
 import ./helpers { card_titles, perform }
 
 with test_tabs
@@ -119,4 +122,85 @@ test "three drags on a phone settle bill 7 with gold" {
   expect card_titles(tab).join(", ") == "Flamingo, Bat, Magistrate, Owl, Limbo, Teapot, Archer"
   perform(tab)
   expect tab.is_visible("Claim settled") and tab.is_visible(css(".seal-gold"))
+}
+
+// A card that's held this near the window's top or bottom scrolls the page.
+const edge = 70.0
+
+// The cards lie in one, two, three and four rows, of which the last may be full or short.
+const windows = [
+  (320, 568), (360, 740), (390, 800), (484, 900), (600, 650), (800, 390), (800, 900), (820, 1180),
+  (1180, 820), (1366, 650),
+]
+
+// From three poses to eight.
+const bills = [1, 2, 4, 5, 7, 12]
+
+test "in any window, from any grip, the gap rests at the place under the hand and the card lands there" {
+  set_time_limit(120s)
+  seed = each(0..20)
+  var rng = random.new(seed)
+  (width, height) = windows[seed / 2]
+  hand = Hand.all[seed % 2]
+  tab = open_at_the_cards(
+    bills[if hand == :finger { rng.below(6) } else { 5 }],
+    width,
+    height,
+    hand,
+  )
+  var order = card_titles(tab)
+  for _ in 0..4 {
+    (places, scrolled) = (tab.bounding_boxes(css(".cards li")), how_far_scrolled(tab))
+    reachable = List.filled_by(places.size, index => index).filter(index => {
+      edge < middle_of(places[index]).y - 30.0
+        and middle_of(places[index]).y + 30.0 < F64(height) - edge
+    })
+
+    (from, to) = (reachable[rng.below(reachable.size)], reachable[rng.below(reachable.size)])
+    (card, end) = (places[from], middle_of(places[to]))
+    grip = Spot {
+      x: card.x + 8.0 + (card.width - 16.0) * rng.float(),
+      y: middle_of(card).y + 60.0 * rng.float() - 30.0,
+    }
+
+    hand.lift(tab, grip)
+    for wobble in [0.0, 1.0] {
+      hand.move(tab, Spot { ..end, x: end.x + wobble })
+      wait(300ms)
+      expect gap_is_at(tab, to + 1) and how_far_scrolled(tab) == scrolled
+    }
+
+    hand.let_go(tab)
+    order.insert(to, order.remove(from))
+    expect card_titles(tab) == order
+    expect tab.bounding_boxes(css(".cards li")) == places and how_far_scrolled(tab) == scrolled
+  }
+
+  tab.reload()
+  expect card_titles(tab) == order
+}
+
+// At these widths a pin's slip is at its narrowest, so that its words wrap.
+test "a pin that the dragged card breaks doesn't move the cards or the page" {
+  set_time_limit(120s)
+  tab = open_at_the_cards(12, each(484, 710, 930), 1180, :mouse)
+  var sheet = Worksheet {}
+  sheet.make(:pin(Pin { first: :concertina, second: :magistrate }), [:concertina, :magistrate])
+  tab.store(:unsent, "self-ironing-worksheet-12", json.encode(sheet))
+  tab.click("Cards")
+  places = tab.bounding_boxes(css(".cards li"))
+  Hand.mouse.drag(tab, 5, 2)
+  expect tab.count(css(".pinboard .broken")) == 1 and tab.bounding_boxes(css(".cards li")) == places
+}
+
+test "a card that's held at the window's edge scrolls the page to the places beyond it" {
+  set_time_limit(120s)
+  tab = open_at_the_cards(12, 320, 568, :finger)
+  first = middle_of_place(tab, 1)
+  Hand.finger.lift(tab, first)
+  Hand.finger.move(tab, Spot { ..first, y: 560.0 })
+  wait(2s)
+  Hand.finger.move(tab, middle_of(tab.bounding_box(css(".cards > :nth-child(8 of :not(.lifted))"))))
+  Hand.finger.let_go(tab)
+  expect card_titles(tab).last() == "Archer"
 }
