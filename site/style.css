@@ -108,22 +108,22 @@ button:where(:not([role="tab"], .plain, .link, .sortable-handle)), .button {
   * { animation: none !important; }
 }
 
-/* The row of poses. While they can be dragged, extra/sortable draws the list and the handles. */
+/* The row of --count poses. While they can be dragged, extra/sortable draws the list and the handles.
+   Every place is the same size, whichever card is in it, so that none moves under a dragged card. */
 ul.cards {
-  display: flex;
-  flex-flow: row wrap;
-  justify-content: center;
+  display: grid;
+  grid-template-columns: repeat(auto-fit, minmax(6.5rem, 1fr));
+  grid-auto-rows: 1fr;
   align-items: stretch;
   gap: 0.45rem;
-  margin: 0;
+  width: min(100%, var(--count) * (19rem + 0.45rem) - 0.45rem);
+  margin: 0 auto;
   padding: 0;
   list-style: none;
 
   > li {
     container-type: inline-size;
     position: relative;
-    flex: 1 1 6.5rem;
-    max-width: 19rem;
     margin: 0;
     padding: 0;
     border: 0;

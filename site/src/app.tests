@@ -45,7 +45,7 @@ test "the poster, the largest bill and its verdict all fit across a phone" {
   tab.resize(360, 740)
   expect not tab.overflows_horizontally(css("html"))
   tab.visit("/?bill=12")
-  expect not tab.overflows_horizontally(css("html"))
+  expect not tab.overflows_horizontally(css("html, .theory"))
   perform(tab)
   expect not tab.overflows_horizontally(css("html"))
 }

@@ -6,7 +6,8 @@
   gap: 0.75rem;
 }
 
-.theory { grid-column: 1 / -1; padding-top: 0.5rem; }
+/* A card that slid into place from past the window's side would widen a phone's page, and move it. */
+.theory { grid-column: 1 / -1; padding-top: 0.5rem; overflow-x: clip; }
 .theory header { display: flex; flex-wrap: wrap; align-items: center; gap: 0.4rem 0.75rem; }
 .prompt { flex: 1 1 16rem; }
 .instruction { color: var(--faded-ink); font-style: italic; }

@@ -88,7 +88,7 @@ pub view Performance(case: Case, theory: [Pose], docket: Docket, on.leave) {
       }
     </section>
     <section class="sheet running-order" aria-label="The running order">
-      <ul class="cards">
+      <ul class="cards" style.--count="{theory.size}">
         for place, pose in theory key pose {
           <li aria-current={if place == @step { "step" }} class.waiting={place > @step}>
             <Card pose={pose} place={place}/>

@@ -52,6 +52,10 @@ li button:hover { color: var(--red); }
 .finding { display: block; }
 .broken { border-style: dashed; border-color: var(--red); }
 
+/* A slip keeps room for its warning, or the cards below would move as a dragged one broke it. */
+li:not(.broken) .finding { padding-block: 0.5rem; }
+li :global(.warning) { display: flex; width: fit-content; height: 1rem; }
+
 /* Beside the man, the pins scroll in the room that's left. */
 @media (width > 62rem) {
   ul { flex: 1; contain: size; max-height: none; }

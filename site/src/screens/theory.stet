@@ -71,6 +71,7 @@ view Row(
 
   <sortable.Column
     class="cards"
+    style.--count="{theory.size}"
     board={@board}
     index={0}
     label="Your theory"
