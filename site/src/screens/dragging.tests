@@ -124,6 +124,32 @@ test "three drags on a phone settle bill 7 with gold" {
   expect tab.is_visible("Claim settled") and tab.is_visible(css(".seal-gold"))
 }
 
+fn shows_lifted_card_at(tab: BrowserTab, spot: Spot) -> Bool {
+  middle = middle_of(tab.bounding_box(css(".lifted .pose-card")))
+  (middle.x - spot.x).abs() < 1.0 and (middle.y - spot.y).abs() < 1.0
+}
+
+test "a dragged card stays under the hand from the lift to the drop, on a page that's scrolled" {
+  set_time_limit(120s)
+  (bill, width, height, hand, order) = each(
+    (1, 390, 800, Hand.finger, "Flamingo, Archer, Teapot"),
+    (12, 820, 1180, Hand.finger, "Bat, Archer, Concertina"),
+    (12, 800, 900, Hand.mouse, "Bat, Archer, Concertina"),
+  )
+
+  tab = open_at_the_cards(bill, width, height, hand)
+  (start, end) = (middle_of_place(tab, 1), middle_of_place(tab, 2))
+  hand.lift(tab, start)
+  expect how_far_scrolled(tab) > 500.0 and shows_lifted_card_at(tab, start)
+  for spot in [Spot { x: start.x + 50.0, y: start.y - 30.0 }, end] {
+    hand.move(tab, spot)
+    expect shows_lifted_card_at(tab, spot)
+  }
+
+  hand.let_go(tab)
+  expect card_titles(tab)[..3].join(", ") == order
+}
+
 // A card that's held this near the window's top or bottom scrolls the page.
 const edge = 70.0
 
