@@ -162,7 +162,7 @@ const windows = [
 // From three poses to eight.
 const bills = [1, 2, 4, 5, 7, 12]
 
-test "in any window, from any grip, the gap rests at the place under the hand and the card lands there" {
+test "in any window, from any grip, a card follows the hand, and lands where the gap has rested" {
   set_time_limit(120s)
   seed = each(0..20)
   var rng = random.new(seed)
@@ -194,6 +194,10 @@ test "in any window, from any grip, the gap rests at the place under the hand an
       hand.move(tab, Spot { ..end, x: end.x + wobble })
       wait(300ms)
       expect gap_is_at(tab, to + 1) and how_far_scrolled(tab) == scrolled
+      expect shows_lifted_card_at(tab, Spot {
+        x: middle_of(card).x + end.x + wobble - grip.x,
+        y: middle_of(card).y + end.y - grip.y,
+      })
     }
 
     hand.let_go(tab)
@@ -226,7 +230,26 @@ test "a card that's held at the window's edge scrolls the page to the places bey
   Hand.finger.lift(tab, first)
   Hand.finger.move(tab, Spot { ..first, y: 560.0 })
   wait(2s)
+  expect shows_lifted_card_at(tab, Spot { ..first, y: 560.0 })
   Hand.finger.move(tab, middle_of(tab.bounding_box(css(".cards > :nth-child(8 of :not(.lifted))"))))
   Hand.finger.let_go(tab)
   expect card_titles(tab).last() == "Archer"
+}
+
+test "in any window, a card that's lifted by its handle or by the keys shows in its gap" {
+  set_time_limit(120s)
+  (width, height) = each(windows)
+  tab = open_at_the_cards(12, width, height, :mouse)
+  for is_by_handle in [true, false] {
+    if is_by_handle {
+      tab.click("Move The Archer")
+    } else {
+      tab.press_in("Move The Archer", "space")
+    }
+
+    tab.press("right")
+    wait(300ms)
+    expect shows_lifted_card_at(tab, middle_of(tab.bounding_box(css(".sortable-gap"))))
+    tab.press("escape")
+  }
 }
