@@ -22,6 +22,7 @@ It's written in Stet, whose pages are experimental. It has only been tried in Ch
 - Every mark can be seen. Each pose has its own chalk, and each of the ten shades is paler than the one before.
 - A bill's number always names the same case, since theories, notes, seals and links go by it.
 - He performs, and the clerk judges, the order in which the cards lay when the button was pressed. A lifted card is put down where it's shown, and that theory is saved. Escape, Tab or a click anywhere else abandons the move.
+- A lifted card stays in sight, under the pointer or in its gap, however far the page is scrolled.
 - However the cards wrap, a dragged one that's let go over the middle of a place lands there, and the gap rests there beforehand. The page stays still unless the card is held within about 64 pixels of the window's top or bottom.
 - Until a bill is settled, each different wrong order and each different remark of the clerk's counts exactly once, across reloads and tabs. "I can find nothing against it" is a remark too. A repeated order still gets its whole performance and verdict.
 - If remarks that have been heard apply to the theory, the clerk repeats the latest of them, free. He sells a new one only when none does. His last remark on a theory is on show whenever it applies.

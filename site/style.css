@@ -123,11 +123,13 @@ ul.cards {
 
   > li {
     container-type: inline-size;
-    position: relative;
     margin: 0;
     padding: 0;
     border: 0;
   }
+
+  /* extra/sortable fixes a lifted card to the window. */
+  > li:not(.lifted) { position: relative; }
 
   .sortable-handle { position: absolute; top: 0.45rem; right: 0.15rem; z-index: 1; }
 }

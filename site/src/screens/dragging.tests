@@ -155,7 +155,7 @@ const edge = 70.0
 
 // The cards lie in one, two, three and four rows, of which the last may be full or short.
 const windows = [
-  (320, 568), (360, 740), (390, 800), (484, 900), (600, 650), (800, 390), (800, 900), (820, 1180),
+  (320, 568), (360, 740), (390, 800), (560, 900), (600, 650), (800, 390), (800, 900), (820, 1180),
   (1180, 820), (1366, 650),
 ]
 
