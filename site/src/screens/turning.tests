@@ -1,6 +1,6 @@
 // Turning a tablet, zooming, or changing the window's shape in any other way.
-import test_tabs { BoundingBox, BrowserTab, css, open_blank_tab }
-import ./helpers { contains, cross, crosses }
+import test_tabs { BrowserTab, css, open_blank_tab, wait }
+import ./helpers { are_framed, card_titles, cross, crosses, perform }
 
 with test_tabs
 
@@ -11,18 +11,17 @@ fn open_in_window(bill: Int, width: Int, height: Int) -> BrowserTab {
   tab
 }
 
-// Whether what has the focus is in the window, and clear of the signposts.
-fn shows_the_focus(tab: BrowserTab, height: Int) -> Bool {
-  floor = if tab.count(css(".signposts:not(:focus-within)")) > 0 {
+// Whether what has the focus is in the window and clear of the signposts, or else fills the window.
+fn shows_the_focus(tab: BrowserTab, height: Int, selector: Str = ":focus") -> Bool {
+  floor = if tab.count(css(":root:not(:has(dialog)) .signposts")) > 0 {
     tab.bounding_box(css(".signposts")).y
   } else {
     F64(height)
   }
 
-  contains(
-    BoundingBox { ..tab.bounding_box(css("html")), y: 0.0, height: floor },
-    tab.bounding_box(css(":focus")),
-  )
+  box = tab.bounding_box(css(selector))
+  shown = min(box.y + box.height, floor) - max(box.y, 0.0)
+  (box.y >= 0.0 and box.y + box.height <= floor) or shown >= floor - 20.0
 }
 
 fn type_on(tab: BrowserTab, text: Str) {
@@ -60,4 +59,142 @@ test "the worksheet comes to the top if a square has the focus" {
   tab.resize(1180, 820)
   expect tab.texts(css(".leaves [aria-selected=true]")) == ["Worksheet"]
   expect tab.is_focused("Owl 2, crossed out") and shows_the_focus(tab, 820)
+}
+
+// A tablet and a zoom of 300% go between three columns and the signposts, and a phone doesn't.
+const turns = [((1180, 820), (820, 1180)), ((1366, 650), (455, 216)), ((390, 800), (800, 390))]
+
+// Tabs to the end of the page, and at each stop turns the window there and back.
+fn expect_each_stop_kept(tab: BrowserTab, from: (Int, Int), to: (Int, Int)) {
+  expect tab.count(css(":focus")) == 1
+  while tab.count(css(":focus")) == 1 {
+    if tab.count(css(":is(.signposts, .leaves) :focus")) == 0 {
+      control = tab.name_of(css(":focus"))
+      for (width, height) in [to, from] {
+        tab.resize(width, height)
+        expect tab.name_of(css(":focus")) == control
+        expect (control, shows_the_focus(tab, height)) == (control, true)
+      }
+    }
+
+    tab.press("tab")
+  }
+}
+
+fn open_with_a_pin() -> BrowserTab {
+  tab = open_in_window(1, 1366, 650)
+  tab.set_reduced_motion(true)
+  helpers.pin(tab, "Archer", "Teapot")
+  tab
+}
+
+test "on a bill, whichever control has the focus keeps it and is in view, whichever sheet is on top" {
+  set_time_limit(120s)
+  (one, other) = each(turns)
+  (from, to) = each((one, other), (other, one))
+  tab = open_with_a_pin()
+  tab.click(if from.0 > 1000 { each("Memo", "Worksheet", "Pins") } else { "Memo" })
+  tab.resize(from.0, from.1)
+  tab.focus("The Great Self-Ironing Man")
+  expect_each_stop_kept(tab, from, to)
+}
+
+test "so does each control of the poster, a verdict and a leaflet" {
+  set_time_limit(120s)
+  (from, to) = each(turns[0], turns[2])
+  tab = open_in_window(1, from.0, from.1)
+  tab.set_reduced_motion(true)
+  match each("poster", "verdict", "Lay it out flat") {
+    "poster" => {
+      tab.visit("/")
+      tab.press("tab")
+    }
+    "verdict" => perform(tab)
+    leaflet => tab.click(leaflet)
+  }
+
+  expect_each_stop_kept(tab, from, to)
+}
+
+test "when a signpost goes, the focus goes to the part that it led to" {
+  set_time_limit(120s)
+  tab = open_with_a_pin()
+  for (signpost, part) in [
+    ("Worksheet", ".worksheet:has(.ruling)"), ("Memo", ".papers"), ("Man", ".claimant"),
+    ("Glass", ".glass"), ("Cards", ".theory"),
+  ] {
+    tab.resize(820, 1180)
+    tab.focus(signpost)
+    tab.resize(1180, 500)
+    expect tab.is_focused(css(part)) and shows_the_focus(tab, 500)
+  }
+}
+
+test "when a sheet's tab goes, the focus goes to that sheet, which is on top again afterwards" {
+  set_time_limit(120s)
+  tab = open_with_a_pin()
+  for (label, part) in [("Memo", ".papers"), ("Worksheet", ".worksheet"), ("Pins", ".pinboard")] {
+    tab.click(label)
+    for (width, height) in [(390, 800), (1366, 650)] {
+      tab.resize(width, height)
+      expect tab.is_focused(css(part)) and shows_the_focus(tab, height)
+    }
+
+    expect tab.texts(css(".leaves [aria-selected=true]")) == [label]
+  }
+}
+
+test "Tab follows the layout of the window's new shape" {
+  tab = open_in_window(1, 1180, 820)
+  tab.click("Worksheet")
+  for _ in 0..2 {
+    tab.press_in("Worksheet", "tab")
+    expect tab.is_focused("Cross out")
+    tab.resize(820, 1180)
+    tab.press_in("Your notes", "tab")
+    expect tab.is_focused("Turn him around")
+    tab.press_in("Cross out", "shift+tab")
+    expect tab.count(css(".glass :focus")) == 1
+    tab.resize(1180, 820)
+  }
+}
+
+test "the notes keep what's selected, and scroll into view within their sheet" {
+  tab = open_in_window(12, 820, 1180)
+  tab.type("Your notes", "owl first")
+  for _ in 0..5 { tab.press("shift+left") }
+  tab.resize(1366, 650)
+  expect are_framed(tab, "textarea", ".papers")
+  type_on(tab, "last")
+  expect tab.value("Your notes") == "owl last"
+}
+
+test "a pin that's half made is kept, even if its sheet goes under another" {
+  tab = open_in_window(1, 820, 1180)
+  tab.type("The earlier pose", "Teapot")
+  tab.focus(each("The earlier pose", "Your notes", "Archer 1"))
+  tab.resize(1180, 820)
+  tab.resize(820, 1180)
+  tab.click("Pin it")
+  expect tab.texts(css(".finding")) == ["Teapot before Flamingo"]
+}
+
+test "a card that's lifted by the keys stays lifted and in view" {
+  tab = open_in_window(12, 1180, 820)
+  tab.press_in("Move The Bat", "space")
+  tab.press("left")
+  tab.resize(390, 800)
+  wait(300ms)
+  expect tab.is_focused("Move The Bat") and shows_the_focus(tab, 800, ".lifted")
+  tab.press("space")
+  expect card_titles(tab)[..2] == ["Bat", "Archer"]
+}
+
+// A phone's address bar slides away as the page is scrolled, and the page hears that as a resize.
+test "a resize that leaves the page's shape as it was doesn't scroll back to the focus" {
+  tab = open_in_window(12, 390, 800)
+  tab.click("Your notes")
+  tab.scroll_by(css(".papers"), 0.0, 1500.0)
+  tab.fire_event(css("html"), "resize")
+  expect tab.is_focused("Your notes") and not shows_the_focus(tab, 800)
 }
