@@ -27,6 +27,9 @@
 /* What's scrolled into view stops short of the bar. */
 :root:has(.signposts) { scroll-padding-bottom: calc(var(--signposts-height) + 0.5rem); }
 
+/* And it leaves room for the focus's ring. */
+:focus { scroll-margin: 0.4rem; }
+
 body {
   min-height: 100dvh;
   background: repeating-linear-gradient(90deg, var(--red) 0 4rem, #99171e 4rem 8rem);
@@ -130,6 +133,12 @@ ul.cards {
 
   /* extra/sortable fixes a lifted card to the window. */
   > li:not(.lifted) { position: relative; }
+
+  /* It measures a card and its gap at the lift, and the window may change shape after that. */
+  @supports (width: anchor-size(width)) {
+    > .sortable-gap { anchor-name: --gap; width: auto !important; min-height: 100%; }
+    > .lifted { width: anchor-size(--gap width); height: anchor-size(--gap height); }
+  }
 
   .sortable-handle { position: absolute; top: 0.45rem; right: 0.15rem; z-index: 1; }
 }

@@ -6,6 +6,8 @@
   gap: 0.75rem;
 }
 
+.assessment > :global(section) { scroll-margin-top: 0.5rem; outline-color: var(--paper); }
+
 /* A card that slid into place from past the window's side would widen a phone's page, and move it. */
 .theory { grid-column: 1 / -1; padding-top: 0.5rem; overflow-x: clip; }
 .theory header { display: flex; flex-wrap: wrap; align-items: center; gap: 0.4rem 0.75rem; }
@@ -31,7 +33,6 @@
 @media (max-width: 62rem) {
   .assessment { grid-template: auto minmax(24rem, auto) / minmax(0, 1fr) minmax(0, 1fr); }
   .assessment { padding-bottom: var(--signposts-height); }
-  .assessment > :global(section) { scroll-margin-top: 0.5rem; outline-color: var(--paper); }
   .prompt { flex-basis: 70%; }
   .theory button { flex: auto; }
   .assessment > :global(:is(.papers, .worksheet)) { grid-column: 1 / -1; }

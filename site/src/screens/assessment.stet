@@ -19,6 +19,7 @@ pub view Assessment(number: BillNumber, bill: Bill) {
   var gaze = Gaze()
   var leaf = Leaf.papers
   var is_placing = false
+  var draft_pin = (bill.case.poses[0], bill.case.poses[1])
 
   // This is a copy, so that another tab can't change a theory while he's performing it.
   var on_stage: List<Pose>? = none
@@ -93,6 +94,7 @@ pub view Assessment(number: BillNumber, bill: Bill) {
             workings={@workings}
             leaves={leaves}
             is_placing={edit @is_placing}
+            draft_pin={edit @draft_pin}
             ringed={@step?.ringed() else []}
           >
             <Tutor

@@ -1,6 +1,7 @@
 /* The papers and the worksheet are leaves of one file, each with its tab. */
-.file { display: grid; grid-template: auto 1fr / minmax(0, 1fr); }
-.leaf { display: grid; grid-template-columns: minmax(0, 1fr); padding: 0; }
+.file { grid-area: 1 / 1; }
+.file + :global(section) { grid-area: 1 / 1; margin-top: calc(1.7rem - 2px); }
+.leaf { padding: 0; }
 .leaves { --ring: var(--paper); gap: 0.3rem; margin: 0 0 -2px; overflow: visible; border: 0; box-shadow: none; }
 
 .leaves :global([role="tab"]) {

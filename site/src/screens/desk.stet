@@ -1,11 +1,15 @@
 // Lays out the paperwork around the evidence, to suit the window.
+import browser
 import widgets/tabs
 import ../rules/case { Case }
 import ./parts { Warning }
+import ./shape
 import ./signposts { Signposts }
 
-// In a wide window these share a column, and one of them is on top.
+// In a wide window these share a column, and one of them is on top. Each one's name is its id.
 pub type Leaf = papers | worksheet | pins
+
+type Part = papers | evidence | worksheet
 
 fn Leaf.label(self, case: Case) -> Str {
   match self {
@@ -14,9 +18,6 @@ fn Leaf.label(self, case: Case) -> Str {
     :pins => "Pins"
   }
 }
-
-// The style sheets change the layout at the same width.
-fn has_three_columns() -> Bool { not Window.matches_media("(max-width: 62rem)") }
 
 // `worksheet` is told which of its leaves to show.
 pub view Desk(
@@ -27,13 +28,29 @@ pub view Desk(
   evidence: view(),
   worksheet: view(List<Leaf>),
 ) {
-  var is_wide = has_three_columns()
+  // This follows by a task, so that the focus can be found before the layout changes.
+  var is_wide = shape.is_wide
+
+  live parts: List<Part> = match (@is_wide, @leaf) {
+    (false, _) => [:papers, :evidence, :worksheet]
+    (true, :papers) => [:papers, :evidence]
+    (true, _) => [:worksheet, :evidence]
+  }
 
   task follow_the_window {
-    loop {
-      await Window.wait_for(["resize"])
-      @is_wide = has_three_columns()
+    run while @is_wide != shape.is_wide
+
+    @is_wide = shape.is_wide
+    var focused = document.active_element else return
+
+    // The tabs or the signposts are about to go, so the focus goes on to where they lead.
+    if focused.closest("#leaves") is not none { return shape.focus_in_view(@leaf.name) }
+    if focused.get_attribute("data-leads-to") is some(id) {
+      shape.focus_in_view(id)
+      focused = document.get_element_by_id(id) else panic("a signpost leads somewhere")
     }
+
+    @leaf = leaf_to_show(focused, @leaf)
   }
 
   if @is_wide {
@@ -51,14 +68,26 @@ pub view Desk(
           if tab == :pins and broken_pins > 0 { " " <Warning>"{broken_pins} broken"</Warning> }
         }
       </tabs.Tabs>
-      <tabs.Panel id="leaves" class="leaf" tabindex="-1">
-        if @leaf == :papers { papers() } else { worksheet([@leaf]) }
-      </tabs.Panel>
+      <tabs.Panel id="leaves" class="leaf" tabindex="-1" aria-owns={@parts[0].name}/>
     </div>
   } else {
     <Signposts papers={Leaf.papers.label(case)} broken_pins={broken_pins}/>
-    papers()
   }
-  evidence()
-  if not @is_wide { worksheet([:worksheet, :pins]) }
+
+  // Each part keeps its elements in both layouts, and so its focus, its caret and what's being
+  // typed.
+  for part in @parts key part {
+    match part {
+      :papers => papers()
+      :evidence => evidence()
+      :worksheet => worksheet(if @is_wide { [@leaf] } else { [:worksheet, :pins] })
+    }
+  }
+}
+
+// The leaf that has to be on top for this element to show. Undo and Wipe are on two of them.
+fn leaf_to_show(element: Element, on_top: Leaf) -> Leaf {
+  if on_top == :pins and element.matches("#worksheet > header > button") { return :pins }
+  holder = element.closest("#papers, #worksheet, #pins") else return on_top
+  Leaf.from_name(holder.id) else panic("each of those is a leaf")
 }

@@ -1,4 +1,3 @@
-.papers:focus-visible { outline-color: var(--paper); }
 .ruled { padding-top: 0.5rem; border-top: 3px double var(--faded-ink); }
 
 .testimony { display: grid; grid-template-columns: auto 1fr; gap: 0.6rem; font-size: 0.92rem; line-height: 1.2; }

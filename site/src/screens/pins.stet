@@ -4,25 +4,29 @@ import ../rules/poses { Pose }
 import ../rules/worksheet { Change, Pin }
 import ./parts { Warning }
 
-// `order` is how the cards lie.
-pub view Pinboard(poses: [Pose], pins: [Pin], order: [Pose], on.change: Change) {
-  var first = poses[0]
-  var second = poses[1]
-
-  live is_one_pose = @first == @second
+// `order` is how the cards lie, and `draft` is the pin that's being made.
+pub view Pinboard(
+  poses: [Pose],
+  pins: [Pin],
+  order: [Pose],
+  edit draft: (Pose, Pose),
+  on.change: Change,
+) {
+  live is_one_pose = @draft.0 == @draft.1
 
   fn pin_up() {
     if @is_one_pose { return }
 
-    on.change(:pin(Pin { first: @first, second: @second }))
-    Window.scroll_into_view("pin-{@first.name}-{@second.name}")
+    (first, second) = @draft
+    on.change(:pin(Pin { first, second }))
+    Window.scroll_into_view("pin-{first.name}-{second.name}")
   }
 
-  <div class="pinboard">
+  <div id="pins" class="pinboard" role="group" aria-label="The pinboard" tabindex="-1">
     <form on.submit={pin_up()}>
-      <PoseChoice label="The earlier pose" poses={poses} pose={edit @first}/>
+      <PoseChoice label="The earlier pose" poses={poses} pose={edit @draft.0}/>
       <i>"before"</i>
-      <PoseChoice label="The later pose" poses={poses} pose={edit @second}/>
+      <PoseChoice label="The later pose" poses={poses} pose={edit @draft.1}/>
       <button aria-disabled={@is_one_pose}><Icon name={icons.pin}/>"Pin it"</button>
     </form>
     if @is_one_pose {

@@ -5,28 +5,32 @@ import ./parts { Warning }
 // `papers` is what this bill's papers are called.
 pub view Signposts(papers: Str, broken_pins: Int) {
   <nav class="signposts" aria-label="Parts of this bill">
-    <button class="plain" on.click={go_to("papers")}><Icon name={icons.file_text}/>{papers}</button>
-    <button class="plain" on.click={go_to("claimant")}><Icon name={icons.shirt}/>"Man"</button>
-    <button class="plain" on.click={go_to("glass")}><Icon name={icons.search}/>"Glass"</button>
-    <button class="plain" on.click={go_to("worksheet")}>
+    <Signpost to="papers"><Icon name={icons.file_text}/>{papers}</Signpost>
+    <Signpost to="claimant"><Icon name={icons.shirt}/>"Man"</Signpost>
+    <Signpost to="glass"><Icon name={icons.search}/>"Glass"</Signpost>
+    <Signpost to="worksheet">
       <Icon name={icons.grid_3x3}/>"Worksheet"
       if broken_pins > 0 {
         " " <Warning>"{broken_pins.with_noun("pin", "pins")} broken"</Warning>
       }
-    </button>
-    <button
-      class="plain"
-      on.click={
-        go_to("theory")
-        Window.scroll_into_view("cards")
-      }
-    >
+    </Signpost>
+    <Signpost to="theory" on.arrive={Window.scroll_into_view("cards")}>
       <Icon name={icons.gallery_horizontal}/>"Cards"
-    </button>
+    </Signpost>
   </nav>
 }
 
-fn go_to(id: Str) {
-  Window.focus(id)
-  Window.scroll_to(id)
+// `to` is the id of a part of the bill.
+view Signpost(to: Str, on.arrive, children: view()) {
+  <button
+    class="plain"
+    data-leads-to={to}
+    on.click={
+      Window.focus(to)
+      Window.scroll_to(to)
+      on.arrive()
+    }
+  >
+    children()
+  </button>
 }

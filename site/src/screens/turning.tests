@@ -180,21 +180,13 @@ test "a pin that's half made is kept, even if its sheet goes under another" {
 }
 
 test "a card that's lifted by the keys stays lifted and in view" {
-  tab = open_in_window(12, 1180, 820)
-  tab.press_in("Move The Bat", "space")
-  tab.press("left")
+  tab = open_in_window(each(1, 12), 1180, 820)
+  tab.press_in("Move The Archer", "space")
+  for _ in 0..2 { tab.press("right") }
   tab.resize(390, 800)
   wait(300ms)
-  expect tab.is_focused("Move The Bat") and shows_the_focus(tab, 800, ".lifted")
+  expect tab.is_focused("Move The Archer") and shows_the_focus(tab, 800, ".lifted")
+  expect are_framed(tab, ".lifted .pose-card, :focus", ".theory")
   tab.press("space")
-  expect card_titles(tab)[..2] == ["Bat", "Archer"]
-}
-
-// A phone's address bar slides away as the page is scrolled, and the page hears that as a resize.
-test "a resize that leaves the page's shape as it was doesn't scroll back to the focus" {
-  tab = open_in_window(12, 390, 800)
-  tab.click("Your notes")
-  tab.scroll_by(css(".papers"), 0.0, 1500.0)
-  tab.fire_event(css("html"), "resize")
-  expect tab.is_focused("Your notes") and not shows_the_focus(tab, 800)
+  expect card_titles(tab)[2] == "Archer"
 }

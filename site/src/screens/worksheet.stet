@@ -15,6 +15,7 @@ pub view WorksheetPage(
   leaves: [Leaf],
   ringed: [Square],
   edit is_placing: Bool,
+  edit draft_pin: (Pose, Pose),
   children: view(),
 ) {
   live grid = workings.sheet.grid
@@ -51,6 +52,7 @@ pub view WorksheetPage(
         poses={poses}
         pins={workings.sheet.pins_among(poses)}
         order={order}
+        draft={edit @draft_pin}
         on.change={workings.make(value)}
       />
     }
