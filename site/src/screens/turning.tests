@@ -190,3 +190,32 @@ test "a card that's lifted by the keys stays lifted and in view" {
   tab.press("space")
   expect card_titles(tab)[2] == "Archer"
 }
+
+fn expect_back_at(tab: BrowserTab, button: Str, height: Int) {
+  expect tab.count(css("dialog")) == 0 and tab.is_focused(button)
+  expect (button, shows_the_focus(tab, height)) == (button, true)
+}
+
+test "the shirt laid flat closes with its button in view, after the window is narrowed" {
+  tab = open_in_window(12, 1366, 650)
+  tab.press_in("Lay it out flat", "enter")
+  tab.resize(600, 650)
+  is_chosen = each(true, false)
+  if is_chosen { tab.press("tab") }
+  tab.press(if is_chosen { "enter" } else { "escape" })
+  expect tab.texts(css(".glass [aria-selected=true]"))
+    == [if is_chosen { "yoke" } else { "right cuff" }]
+  expect_back_at(tab, "Lay it out flat", 650)
+}
+
+test "and after a phone is turned" {
+  tab = open_blank_tab()
+  tab.add_touch_screen()
+  tab.resize(390, 800)
+  tab.visit("/?bill=17")
+  for label in ["Glass", "Lay it out flat"] { tab.tap(label) }
+  tab.resize(800, 390)
+  tab.tap(css(".tile b", text: "collar"))
+  expect tab.texts(css(".glass [aria-selected=true]")) == ["collar"]
+  expect_back_at(tab, "Lay it out flat", 390)
+}
