@@ -1,5 +1,6 @@
 // Turning a tablet, zooming, or changing the window's shape in any other way.
 import test_tabs { BrowserTab, css, open_blank_tab, wait }
+import ../rules/ledger { Docket }
 import ./helpers { are_framed, card_titles, cross, crosses, perform }
 
 with test_tabs
@@ -218,4 +219,25 @@ test "and after a phone is turned" {
   tab.tap(css(".tile b", text: "collar"))
   expect tab.texts(css(".glass [aria-selected=true]")) == ["collar"]
   expect_back_at(tab, "Lay it out flat", 390)
+}
+
+test "whichever leaflet is open as the window changes shape, and however it's closed, its button shows" {
+  set_time_limit(120s)
+  (from, to) = each(((1366, 650), (455, 216)), ((390, 800), (800, 390)), ((800, 390), (390, 800)))
+  (button, choice) = each(
+    ("Lay it out flat", ".spread li:last-child button"),
+    ("Programme", ".programme li:first-child a"),
+    ("Book of poses", "dialog header button"),
+    ("Report", "dialog header button"),
+  )
+
+  tab = helpers.open_with_docket(Docket { bill: 1, is_settled: true })
+  tab.set_reduced_motion(true)
+  for is_by_escape in [true, false] {
+    tab.resize(from.0, from.1)
+    tab.press_in(button, "enter")
+    tab.resize(to.0, to.1)
+    if is_by_escape { tab.press("escape") } else { tab.click(css(choice)) }
+    expect_back_at(tab, button, to.1)
+  }
 }
