@@ -54,7 +54,7 @@ The shirt laid flat:
 
 - "Lay it out flat" opens a leaflet of all ten panels, each with its name, its picture and its marks in words, the newest crease first. A mark is one crease or one scorch. The panels go from most marks to fewest, and ties keep the order of the glass's tabs. One line gives the totals.
 - The leaflet tells no more than the glass does. A panel under the waistcoat is shown covered, is placed as if it had no marks, and adds nothing to the totals, whose line says so. Its true place or the true totals would give away what's hidden.
-- Choosing a panel closes the leaflet and puts that panel under the glass, turning him around if need be. Closing it in any other way leaves the glass as it was. Either way, the focus returns to the button.
+- Choosing a panel closes the leaflet and puts that panel under the glass, turning him around if need be. Closing it in any other way leaves the glass as it was. Either way, the focus returns to the button, which is brought into view, as any leaflet's is.
 - Looking is free. It changes no seal, count, theory, note or worksheet, and the leaflet is the same whatever those say.
 - At 1366x650 or larger, all ten panels show without scrolling. In a narrow window the leaflet may scroll down, but never sideways.
 

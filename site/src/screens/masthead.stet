@@ -5,6 +5,7 @@ import ../art/woodtype { WoodType }
 import ../rules/bills { Bill }
 import ./handbook { Handbook }
 import ./programme { Programme }
+import ./shape
 
 pub view Masthead(number: Int, bill: Bill) {
   var shows_handbook = false
@@ -41,6 +42,12 @@ pub view Masthead(number: Int, bill: Bill) {
 }
 
 pub view Leaflet(title: Str, is_broad: Bool = false, on.close, children: view()) {
+  // The browser gives the focus back without scrolling, though the window may have changed shape.
+  task show_the_focus_on_closing {
+    on_exit(() => shape.show_the_focus())
+    await until false
+  }
+
   <dialog.Dialog class="leaflet" class.broad={is_broad} aria-label={title} on.close={on.close()}>
     <header><h2>{title}</h2><button on.click={on.close()}>"Close"</button></header>
     children()

@@ -20,6 +20,12 @@ task follow_the_window {
 task keep_the_focus_in_view {
   restart on @size, @is_wide
 
+  show_the_focus()
+}
+
+pub action show_the_focus() {
+  restart if running
+
   await next_draw()
 
   // A lifted card is fixed to the window, and follows its gap.
