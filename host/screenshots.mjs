@@ -42,6 +42,8 @@ function decode(png) {
 let rows = [];
 
 const operations = {
+  "Screenshots.theme": () => process.env.THEME ?? null,
+
   "Screenshots.open"(name) {
     rows = decode(readFileSync(`tmp/screenshots/${name}.png`));
     return null;

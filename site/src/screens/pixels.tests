@@ -3,10 +3,13 @@
 import colors { Color }
 import palette
 import test_tabs { BoundingBox, BrowserTab, browser_only, css, open_tab, wait }
-import ./helpers { open_with_theory, perform }
+import ./helpers { open_with_theory, perform, place }
 import ./reading { Legend, piece_of, read_legend }
 
 port Screenshots {
+  // The high-contrast theme that Chromium was started in, which is "dark" or "light".
+  theme() -> Text?
+
   open(name: Str)
 
   // Part of the screenshot that's open, as the red, green and blue of each pixel.
@@ -314,4 +317,52 @@ test "so can its ring on each panel of the shirt laid flat" {
   tab = open_for_tabbing()
   tab.click("Lay it out flat")
   expect_ring_at_each_stop(tab)
+}
+
+fn photograph_in_theme(tab: BrowserTab) {
+  photograph(tab, "contrast")
+
+  // Otherwise these tests would go on passing if Chromium stopped heeding its flags.
+  corner = picture_in(BoundingBox { x: 0.0, y: 0.0, width: 1.0, height: 1.0 }).pixels[0]
+  if Screenshots.theme() is some(theme) {
+    opposite = if theme == "dark" { colors.rgb(255, 255, 255) } else { colors.rgb(0, 0, 0) }
+    expect palette.contrast(corner, opposite) > 15.0
+  }
+}
+
+// Whether more than a speck of the picture stands out from what fills most of it.
+fn Picture.has_clear_mark(self) -> Bool {
+  backdrop = @pixels.first_where(pixel => @percent_in(pixel) >= 50) else return false
+  @pixels.count(pixel => palette.contrast(pixel, backdrop) >= least_contrast) >= speck
+}
+
+// The middle of each element, which leaves out its border and its neighbors'.
+fn middles_of(tab: BrowserTab, selector: Str) -> List<Picture> {
+  tab.bounding_boxes(css(selector)).map(box => picture_in(BoundingBox {
+    x: box.x + box.width / 4.0,
+    y: box.y + box.height / 4.0,
+    width: box.width / 2.0,
+    height: box.height / 2.0,
+  }))
+}
+
+fn are_filled_with(pictures: [Picture], fills: [Color]) -> Bool {
+  pictures.size == fills.size
+    and every i in 0..fills.size { pictures[i].percent_in(fills[i]) >= 40 }
+}
+
+test "in a high-contrast theme, bill 4's crosses and handles show, and its chart and diamonds have their colors" {
+  browser_only()
+  set_time_limit(120s)
+  tab = open_tab("/?bill=4")
+  tab.resize(1366, 700, pixel_ratio)
+  legend = read_legend(tab)
+  tab.click("Worksheet")
+  place(tab, "Archer 1")
+  photograph_in_theme(tab)
+  expect middles_of(tab, ".crossed").count(picture => picture.has_clear_mark()) == 8
+  expect middles_of(tab, ".sortable-handle").count(picture => picture.has_clear_mark()) == 5
+  expect legend.shades.size == 5
+    and are_filled_with(middles_of(tab, ".scorch-chart li"), legend.shades)
+  expect are_filled_with(middles_of(tab, ".ruling .pose-name i"), legend.chalks)
 }
