@@ -3,6 +3,7 @@
 import colors { Color }
 import palette
 import test_tabs { BoundingBox, BrowserTab, browser_only, css, open_tab, wait }
+import ../rules/ledger { Docket }
 import ./helpers { open_with_theory, perform, place }
 import ./reading { Legend, piece_of, read_legend }
 
@@ -365,4 +366,39 @@ test "in a high-contrast theme, bill 4's crosses and handles show, and its chart
   expect legend.shades.size == 5
     and are_filled_with(middles_of(tab, ".scorch-chart li"), legend.shades)
   expect are_filled_with(middles_of(tab, ".ruling .pose-name i"), legend.chalks)
+}
+
+// On a narrow card the handle lies over the picture, which mustn't be what stands out.
+fn Picture.is_gray(self) -> Bool {
+  @pixels.all(it => it.red() == it.green() and it.green() == it.blue())
+}
+
+test "in a high-contrast theme, so does every such mark, wherever it's drawn" {
+  browser_only()
+  set_time_limit(120s)
+  (bill, width, height) = each((5, 1366, 700), (12, 1366, 650), (12, 390, 3400))
+  tab = helpers.open_with_docket(Docket { bill, is_settled: true })
+  tab.resize(width, height, pixel_ratio)
+  legend = read_legend(tab)
+  tab.click("Worksheet")
+  place(tab, "{legend.cards[0].title} 1")
+  photograph_in_theme(tab)
+  expect_crosses_and_diamonds(tab, legend, ".assessment")
+  expect are_filled_with(middles_of(tab, ".scorch-chart li"), legend.shades)
+  for handle in middles_of(tab, ".sortable-handle") {
+    if Screenshots.theme() is not none { expect handle.has_clear_mark() and handle.is_gray() }
+  }
+
+  tab.click("Report")
+  photograph_in_theme(tab)
+  expect_crosses_and_diamonds(tab, legend, ".report li:nth-child(2)")
+}
+
+fn expect_crosses_and_diamonds(tab: BrowserTab, legend: Legend, inside: Str) {
+  expect middles_of(tab, "{inside} .crossed").all(picture => picture.has_clear_mark())
+  chalks = tab.texts(css("{inside} .pose-name")).map(title => {
+    legend.chalks[legend.cards.find_where(card => card.title == title) else panic("it has no card")]
+  })
+
+  expect are_filled_with(middles_of(tab, "{inside} .pose-name i"), chalks)
 }
