@@ -33,6 +33,7 @@ It's written in Stet, whose pages are experimental. It has only been tried in Ch
 - A verdict opens with both shirts in view, and with the focus on its stamp.
 - The keyboard's focus can always be seen.
 - When the window changes shape, the control that has the focus keeps it and is brought into view, and its sheet comes to the top. The notes keep their caret, a half-made pin is kept, and a lifted card stays lifted. If a signpost or a sheet's tab had the focus and is gone, the focus goes to the part that it led to. A phone's address bar sliding away isn't a change of shape.
+- In a dark or light high-contrast theme, the crosses and the cards' handles have a contrast of at least 3 to 1, and the scorch chart and the diamonds beside the poses' names keep their colors. Nothing more is promised for such themes.
 - The red stripes reach the bottom of the window, however tall it is.
 - The glass names the poses that iron and crease a panel whenever they're done. Those words are the same whatever is on the cloth, so they give away no order.
 - In a window of 1366x650 or larger, the man, the glass, both buttons and all the cards' words show together, on every bill. The memo, statements and notes are on top of the worksheet at first, and scroll within their sheet, which says when there's more.

@@ -141,4 +141,13 @@ ul.cards {
   }
 
   .sortable-handle { position: absolute; top: 0.45rem; right: 0.15rem; z-index: 1; }
+
+  /* A high-contrast theme leaves a handle's colors alone, and on a narrow card it lies over the picture. */
+  @media (forced-colors: active) {
+    .sortable-handle {
+      outline-color: CanvasText;
+      background-color: Canvas;
+      background-image: radial-gradient(circle, CanvasText 1.5px, transparent 2px);
+    }
+  }
 }

@@ -23,3 +23,8 @@ button:focus-visible { position: relative; z-index: 1; outline: 3px solid var(--
   button:hover .square { background: #dfeaff; }
   .ruling tbody tr:has(button:hover) th { color: var(--pencil); }
 }
+
+/* A high-contrast theme recolors the squares, but not what's drawn in them. */
+@media (forced-colors: active) {
+  .cross { stroke: CanvasText; }
+}

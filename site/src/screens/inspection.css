@@ -16,7 +16,7 @@ dd { display: flex; flex-wrap: wrap; gap: 0 0.6rem; margin: 0; }
 
 .scorch-chart { margin: 0; }
 .scorch-chart ol { display: flex; gap: 2px; margin: 0; padding: 0; list-style: none; }
-.scorch-chart li { flex: 1; margin: 0; color: white; font-weight: bold; text-align: center; box-shadow: 0 0 0 1px #0004; }
+.scorch-chart li { flex: 1; margin: 0; color: white; font-weight: bold; text-align: center; box-shadow: 0 0 0 1px #0004; forced-color-adjust: none; }
 .scorch-chart .pale { color: var(--ink); }
 .scorch-chart [aria-current] { position: relative; outline: 3px solid var(--pencil); }
 figcaption { margin-top: 0.25rem; color: var(--faded-ink); font-size: 0.88rem; text-align: center; }

@@ -9,6 +9,10 @@
   rotate: 45deg;
 }
 
+@media (forced-colors: active) {
+  .pose-name i { forced-color-adjust: none; border-color: CanvasText; }
+}
+
 .warning { display: inline-flex; align-items: center; gap: 0.25em; padding: 0 0.35em; border-radius: 2px; background: var(--red); color: var(--linen); font: bold 0.7rem / 1.05rem var(--slab); white-space: nowrap; }
 .warning :global(svg) { width: 1.1em; height: 1.1em; }
 
