@@ -27,7 +27,7 @@ It's written in Stet, whose pages are experimental. It has only been tried in Ch
 - Until a bill is settled, each different wrong order and each different remark of the clerk's counts exactly once, across reloads and tabs. "I can find nothing against it" is a remark too. A repeated order still gets its whole performance and verdict.
 - If remarks that have been heard apply to the theory, the clerk repeats the latest of them, free. He sells a new one only when none does. His last remark on a theory is on show whenever it applies.
 - No seal, count, theory or note that an earlier release saved is lost or changed. Those releases didn't record what a count was for, so a repeat of that help counts as new.
-- A seal isn't lost or changed by a tab that's out of date, or by a browser that's killed.
+- A seal that has been saved isn't lost or changed by a tab that's out of date, or by a browser that's killed.
 - The ledger starts from the one that earlier releases kept in plain local storage, and afterwards takes only new seals from there. It never writes there, so those releases don't see later work.
 - A tab on an earlier release drops some of what the counts were for when it saves. The page keeps spare copies of the unsettled bills, and puts that back.
 - A verdict opens with both shirts in view, and with the focus on its stamp.
@@ -66,6 +66,7 @@ The shirt laid flat:
 - Between two tabs, the later notes or theory win, and one of two saves within a few milliseconds may be lost.
 - "Only the right order is left" is taken to mean that every other square is crossed out. Until then the clerk goes on with bookkeeping, even if no other order would fit the open squares.
 - Undo can't tell that another tab has changed a square or a pin and then changed it back.
+- A tab that's left open on an earlier release may be unable to save, and says so. A seal that's then earned in it isn't kept.
 - If a tab on the last release saves, a clue that was heard as a step may then show beside the cards as his last remark. That costs nothing.
 - A ledger or a worksheet that can't be read is set aside under another key, and the page starts afresh without a word.
 - The tour's search for a case has no limit. It ends for each of the first 100,000 bills.
@@ -133,6 +134,9 @@ And besides:
 - **The wording** of every witness and deed, the clerk, the glass and the laws of the cloth, and what the memos say of their evidence.
 - **That the focus can be seen,** by Chromium's pixels at each Tab stop of each screen, and that a verdict opens on both shirts, in five sizes of window.
 - **That the order on the screen is the one that's judged,** with a card held by the keys, its handle or the mouse, and a button pressed by a click, a tap, Enter or a script.
+- **That a dragged card stays under the pointer and lands where it's dropped,** by 80 drawn drags in ten sizes of window, half by finger and half by mouse, and by the ticket's cases.
+- **That a change of shape keeps the focus in view,** at each Tab stop of bill 1 in three pairs of windows, and of the poster, a verdict and the shirt laid flat in two. Each leaflet is closed after three such changes. Touch and turning are emulated, and that a phone's address bar doesn't count has no test.
+- **That marks show in a high-contrast theme,** by Chromium's pixels on bills 4, 5 and 12, in its own dark and light ones.
 - **That the page charges once,** by twelve drawn sessions of bill 1 in two tabs, against a plain model, and that no two remarks of a bill have the same words, on the first 100.
 - **That a step rings just what its reason rules out,** by the ticket's cases, and for clues against a slow model, from drawn grids on the first 60 bills. That no step is left off his list rests on cases worked by hand. The report takes the largest on that list each time, on the first 200.
 - **That the worksheet gives nothing away.** The grid, the pins and the warnings are worked out from the marks and the cards alone. A test compares the page after a right cross and a wrong one, and another looks for the report before a bill is settled.
@@ -150,6 +154,6 @@ And besides:
 | screens/ | The poster, the assessment with its worksheet and the shirt laid flat, the performance and the report |
 | office.stet | What's saved in the browser |
 
-The scripts in test/ run screens/pixels.tests, for which host/screenshots.mjs decodes the screenshots.
+The scripts in test/ run screens/pixels.tests, for which host/screenshots.mjs decodes the screenshots. One starts Chromium in a high-contrast theme, by host/high-contrast-chromium.sh.
 
 It uses Stet's look, icons, dialog, tabs, extra/sortable, and extra/data_table's rules for moving among cells. It leaves out the data table itself, whose columns are a record's fields and are at least 48 pixels wide, so that eight places wouldn't fit a phone. It leaves out extra/undo, which puts back a whole value and so would erase another tab's marks. It leaves out extra/zoomable, because the glass lays one panel out flat with its creases named, which panning over the picture wouldn't do. It leaves out tooltips too, since every control has its words on it.
