@@ -65,6 +65,7 @@ The shirt laid flat:
 - The programme lists only the season's seals. One from the tour is shown on its own bill.
 - Between two tabs, the later notes or theory win, and one of two saves within a few milliseconds may be lost.
 - "Only the right order is left" is taken to mean that every other square is crossed out. Until then the clerk goes on with bookkeeping, even if no other order would fit the open squares.
+- If the window narrows in the middle of a drag, so far that the places are about a third of their old width, the gap may rest one place from the pointer, since extra/sortable goes by the card's size at the lift. The card still lands in the gap, and the next drag is right.
 - Undo can't tell that another tab has changed a square or a pin and then changed it back.
 - A tab that's left open on an earlier release may be unable to save, and says so. A seal that's then earned in it isn't kept.
 - If a tab on the last release saves, a clue that was heard as a step may then show beside the cards as his last remark. That costs nothing.

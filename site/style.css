@@ -134,10 +134,11 @@ ul.cards {
   /* extra/sortable fixes a lifted card to the window. */
   > li:not(.lifted) { position: relative; }
 
-  /* It measures a card and its gap at the lift, and the window may change shape after that. */
+  /* It measures a card and its gap at the lift, and the window may change shape after that.
+     A dragged card keeps its size, or it could shrink from under the pointer. */
   @supports (width: anchor-size(width)) {
     > .sortable-gap { anchor-name: --gap; width: auto !important; min-height: 100%; }
-    > .lifted { width: anchor-size(--gap width); height: anchor-size(--gap height); }
+    &:not(.dragging) > .lifted { width: anchor-size(--gap width); height: anchor-size(--gap height); }
   }
 
   .sortable-handle { position: absolute; top: 0.45rem; right: 0.15rem; z-index: 1; }

@@ -253,3 +253,20 @@ test "in any window, a card that's lifted by its handle or by the keys shows in 
     tab.press("escape")
   }
 }
+
+test "a card stays under the mouse if the window changes shape during the drag" {
+  set_time_limit(120s)
+  (width, height) = each((820, 1180), (390, 800))
+  tab = open_at_the_cards(1, 1366, 650, :mouse)
+  Hand.mouse.lift(tab, middle_of_place(tab, 1))
+  tab.resize(width, height)
+  third = middle_of(tab.bounding_box(css(".cards > :nth-child(3 of :not(.lifted))")))
+  Hand.mouse.move(tab, third)
+  expect shows_lifted_card_at(tab, third)
+
+  // On the phone the places are a third of the card's width, which README.md gives as a limit.
+  gap = [1, 2, 3].first_where(place => gap_is_at(tab, place)) else panic("there's a gap")
+  expect gap == 3 or width == 390
+  Hand.mouse.let_go(tab)
+  expect card_titles(tab)[gap - 1] == "Archer"
+}
