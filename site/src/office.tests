@@ -4,10 +4,11 @@ import ./rules/clues { Remark }
 import ./rules/findings { Finding }
 import ./rules/ledger { Docket }
 import ./screens/helpers
+import ./screens/saved {
+  key_of_ledger, key_of_spare_ledger, key_of_worksheet, save_dockets, saved_ledger,
+}
 
 with test_tabs
-
-const key = "self-ironing-ledger"
 
 // Bill 1's cards as they start, and what the clerk says of them.
 const first_order: List<Pose> = [:archer, :flamingo, :teapot]
@@ -16,12 +17,12 @@ const first_remark = Remark.objection(:seen(Finding { panel: :left_cuff, mark: :
 // A tab that's frozen, or in the back/forward cache, doesn't hear what another tab saves.
 fn open_tab_that_missed(docket: Docket) -> BrowserTab {
   tab = open_tab("/?bill={docket.bill}")
-  tab.store(:unsent, key, json.encode(Ledger { dockets: [docket] }), is_heard: false)
+  tab.store(:unsent, key_of_ledger, json.encode(Ledger { dockets: [docket] }), is_heard: false)
   tab
 }
 
 fn saved_dockets(tab: BrowserTab) -> List<Docket> {
-  json.decode<Ledger>(tab.stored(:unsent, key) else panic("nothing is saved")).dockets
+  (saved_ledger(tab) else panic("nothing is saved")).dockets
 }
 
 test "a tab that missed a settlement doesn't take away its seal, its theory or its notes" {
@@ -116,7 +117,7 @@ test "what an earlier release saved is still there, before and after the next en
   tab = if is_open_already { open_tab("/?bill=1") } else { open_blank_tab() }
   tab.store(
     :local,
-    key,
+    key_of_ledger,
     `{"dockets":[{"bill":1,"theory":["teapot","archer","flamingo"],`
       + `"jottings":"Cuff?","wrong_theories":2,"hints":1},{"bill":2,"is_settled":true}]}`,
   )
@@ -141,7 +142,7 @@ test "a seal that's earned in a tab of an earlier release is kept, and so are th
   tab = open_tab("/?bill=1")
   tab.type("Your notes", "Cuff?")
   settled = Docket { bill: 1, theory: [:flamingo, :teapot, :archer], is_settled: true }
-  tab.store(:local, key, json.encode(Ledger { dockets: [settled] }))
+  tab.store(:local, key_of_ledger, json.encode(Ledger { dockets: [settled] }))
   expect tab.is_visible(css(".seal-gold"))
   tab.click("Ask the clerk")
   expect saved_dockets(tab) == [Docket { ..settled, jottings: "Cuff?", remarks: [:approval] }]
@@ -157,7 +158,7 @@ fn save_as_earlier_release(tab: BrowserTab) {
     lessons: [],
   })
 
-  tab.store(:unsent, key, json.encode(Ledger { dockets }))
+  save_dockets(tab, dockets)
 }
 
 test "help isn't charged again after a save in a tab that's still on an earlier release" {
@@ -176,16 +177,14 @@ test "help isn't charged again after a save in a tab that's still on an earlier 
 test "a ledger that can't be read is set aside, with the help that it had paid for" {
   tab = open_tab("/?bill=1")
   tab.click("Ask the clerk")
-  tab.store(:unsent, key, "torn", is_heard: false)
+  tab.store(:unsent, key_of_ledger, "torn", is_heard: false)
   tab.reload()
   tab.type("Your notes", "?")
-  expect tab.stored(:unsent, "{key}.unread") == "torn" and tab.count(css(".clerk")) == 0
+  expect tab.stored(:unsent, "{key_of_ledger}.unread") == "torn" and tab.count(css(".clerk")) == 0
   tab.click("Ask the clerk")
   expect saved_dockets(tab)
     == [Docket { bill: 1, jottings: "?", hints: 1, remarks: [first_remark] }]
 }
-
-const worksheet_key = "self-ironing-worksheet-1"
 
 test "a worksheet outlasts a browser that's killed, and a save in a tab of an earlier release" {
   tab = helpers.open_worksheet(1)
@@ -199,7 +198,7 @@ test "a worksheet outlasts a browser that's killed, and a save in a tab of an ea
 
 test "a tab that missed a cross keeps it, through a change of its own and that change's undoing" {
   tab = helpers.open_worksheet(1)
-  tab.store(:unsent, worksheet_key, `{"grid":{"struck":[["archer",0]]}}`, is_heard: false)
+  tab.store(:unsent, key_of_worksheet(1), `{"grid":{"struck":[["archer",0]]}}`, is_heard: false)
   helpers.place(tab, "Flamingo 1")
   expect helpers.crosses(tab) == ["Archer 1", "Flamingo 2", "Flamingo 3", "Teapot 1"]
   tab.click("Undo")
@@ -220,7 +219,7 @@ test "a tab that missed a cross and a step asks about the newest grid, and isn't
   tab.click("Worksheet")
   tab.store(
     :unsent,
-    worksheet_key,
+    key_of_worksheet(1),
     `{"grid":{"struck":[["archer",2],["teapot",1]]}}`,
     is_heard: false,
   )
@@ -232,7 +231,7 @@ test "a tab that missed a cross and a step asks about the newest grid, and isn't
 // The last release writes back the ledger and its spare copy, with only the fields that it knows.
 fn save_as_last_release(tab: BrowserTab) {
   dockets = saved_dockets(tab).map(docket => Docket { ..docket, taught_since: [], lessons: [] })
-  for name in [key, "self-ironing-spare-ledger"] {
+  for name in [key_of_ledger, key_of_spare_ledger] {
     tab.store(:unsent, name, json.encode(Ledger { dockets }))
   }
 }

@@ -1,10 +1,10 @@
 // What a player is charged for wrong theories and for the clerk's remarks.
-import json
 import random
 import test_tabs { BrowserTab, css, open_tab }
 import ../rules/ledger { Ledger }
 import ../rules/poses { Pose }
 import ./helpers { arrange, perform }
+import ./saved { key_of_ledger, save_dockets, saved_ledger }
 
 with test_tabs
 
@@ -82,7 +82,7 @@ test "counts from before help was remembered stay as they are, and later help ad
   tab = open_tab("/?bill=1")
   tab.store(
     :unsent,
-    "self-ironing-ledger",
+    key_of_ledger,
     `{"dockets":[{"bill":2,"theory":["teapot","concertina","pretzel","archer"],"jottings":"",`
       + `"wrong_theories":0,"hints":3,"is_settled":true},{"bill":1,"theory":[],`
       + `"jottings":"Cuff?","wrong_theories":2,"hints":0,"is_settled":false}]}`,
@@ -143,9 +143,9 @@ fn applies(words: Str, order: Order) -> Bool {
 
 // Changes just the saved theory of bill 1, which is far quicker than moving the cards.
 fn lay_out(tab: BrowserTab, order: Order) {
-  var ledger = json.decode<Ledger>(tab.stored(:unsent, "self-ironing-ledger") else `{}`)
+  var ledger = saved_ledger(tab) else Ledger {}
   ledger.enter(1, :theory(orders[order].filter_map(title => Pose.from_name(title.lower_ascii()))))
-  tab.store(:unsent, "self-ironing-ledger", json.encode(ledger))
+  save_dockets(tab, ledger.dockets)
 }
 
 test "in any session, each different wrong theory and remark counts exactly once" {

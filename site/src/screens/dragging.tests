@@ -1,9 +1,9 @@
 // Dragging the cards, in windows where they wrap and the page has to scroll.
-import json
 import random
 import test_tabs { BoundingBox, BrowserTab, css, open_blank_tab, wait }
 import ../rules/worksheet { Pin, Worksheet }
 import ./helpers { card_titles, perform }
+import ./saved { save_worksheet }
 
 with test_tabs
 
@@ -216,7 +216,7 @@ test "a pin that the dragged card breaks doesn't move the cards or the page" {
   tab = open_at_the_cards(12, each(484, 710, 930), 1180, :mouse)
   var sheet = Worksheet {}
   sheet.make(:pin(Pin { first: :concertina, second: :magistrate }), [:concertina, :magistrate])
-  tab.store(:unsent, "self-ironing-worksheet-12", json.encode(sheet))
+  save_worksheet(tab, 12, sheet)
   tab.click("Cards")
   places = tab.bounding_boxes(css(".cards li"))
   Hand.mouse.drag(tab, 5, 2)

@@ -1,8 +1,7 @@
 import test_tabs { BrowserTab, css, open_tab }
-import ./helpers {
-  all_that_is_saved, arrange, card_titles, creases_drawn, cross, crosses, open_worksheet, perform,
-}
+import ./helpers { arrange, card_titles, creases_drawn, cross, crosses, open_worksheet, perform }
 import ./reading { read_legend }
+import ./saved { all_that_is_saved }
 
 with test_tabs
 

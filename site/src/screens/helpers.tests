@@ -1,7 +1,8 @@
-import json
+// Helpers that play the page, and read what it says.
 import test_tabs { BoundingBox, BrowserTab, css, open_tab }
-import ../rules/ledger { Docket, Ledger }
+import ../rules/ledger { Docket }
 import ../rules/poses { Pose }
+import ./saved { save_dockets }
 
 // The poses whose creases are drawn in this part of the page, from the bottom one to the top.
 pub fn creases_drawn(tab: BrowserTab, inside: Str) -> List<Text> {
@@ -36,12 +37,8 @@ pub fn open_with_theory(bill: Int, theory: [Pose]) -> BrowserTab {
 
 pub fn open_with_docket(docket: Docket) -> BrowserTab {
   tab = open_tab("/?bill={docket.bill}")
-  tab.store(:unsent, "self-ironing-ledger", json.encode(Ledger { dockets: [docket] }))
+  save_dockets(tab, [docket])
   tab
-}
-
-pub fn all_that_is_saved(tab: BrowserTab) -> List<Text?> {
-  tab.stored_keys(:unsent).map(key => tab.stored(:unsent, key))
 }
 
 pub fn open_worksheet(bill: Int) -> BrowserTab {

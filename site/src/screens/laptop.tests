@@ -1,10 +1,10 @@
 // What can be seen together on a laptop, without scrolling the page.
-import json
 import test_tabs { BoundingBox, BrowserTab, css, open_tab, wait }
 import ../rules/bills { bill }
 import ../rules/ledger { Docket }
 import ../rules/worksheet { Pin, Worksheet }
 import ./helpers { are_framed, contains, open_with_docket }
+import ./saved { save_worksheet }
 
 with test_tabs
 
@@ -149,7 +149,7 @@ test "every pin of the largest bill is one press away, and they scroll within th
   }
 
   tab = open_tab("/?bill=12")
-  tab.store(:unsent, "self-ironing-worksheet-12", json.encode(sheet))
+  save_worksheet(tab, 12, sheet)
   tab.resize(1366, 650)
   tab.click("Pins 28 broken")
   tab.focus("Remove Scorpion before Pretzel")

@@ -1,5 +1,6 @@
 import test_tabs { css, open_tab }
-import ./helpers { all_that_is_saved, cross, crosses, open_with_theory, perform, squares_that_are }
+import ./helpers { cross, crosses, open_with_theory, perform, squares_that_are }
+import ./saved { all_that_is_saved, key_of_ledger }
 
 with test_tabs
 
@@ -30,7 +31,7 @@ test "a bill that the last release settled has its report, which changes nothing
   cross(tab, ["Scorpion 2"])
   tab.store(
     :unsent,
-    "self-ironing-ledger",
+    key_of_ledger,
     `{"dockets":[{"bill":12,"theory":[],"jottings":"Owl?","wrong_theories":0,"hints":1,`
       + `"is_settled":true,"wrong_orders":[],"remarks":[{"objection":{"seen":`
       + `{"panel":"collar","mark":{"scorch":9}}}}]}]}`,

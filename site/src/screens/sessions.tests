@@ -1,10 +1,10 @@
 // Drawn sessions on bill 1's worksheet in two tabs, against a plain model that goes by the page's
 // own words.
-import json
 import random
 import test_tabs { BrowserTab, css }
 import ../rules/ledger { Ledger }
 import ./helpers { cross, crosses, open_worksheet, place, squares_that_are }
+import ./saved { saved_ledger }
 
 with test_tabs
 
@@ -85,7 +85,7 @@ test "in any session, the grid is what its changes made it, and each subject cou
     if not turned.is_empty() { seat.changes.push(turned) }
     expect tab.is_disabled("Undo") == seat.changes.is_empty()
     for either in seats { expect Set.of(crosses(either.tab)) == crossed }
-    ledger = json.decode<Ledger>(tab.stored(:unsent, "self-ironing-ledger") else `{}`)
+    ledger = saved_ledger(tab) else Ledger {}
     expect ledger.docket(1).hints == heard.size
   }
 }

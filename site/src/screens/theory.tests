@@ -1,5 +1,6 @@
 import test_tabs { BrowserTab, css, open_blank_tab, open_tab, wait }
 import ./helpers { arrange, card_titles, open_with_theory, perform }
+import ./saved { key_of_ledger }
 
 with test_tabs
 
@@ -40,15 +41,11 @@ test "a saved theory with the wrong poses is ignored" {
   tab = open_tab("/?bill=1")
   tab.store(
     :unsent,
-    "self-ironing-ledger",
+    key_of_ledger,
     `{"dockets":[{"bill":1,"theory":["teapot","archer","flamingo"]}]}`,
   )
   expect card_titles(tab) == ["Teapot", "Archer", "Flamingo"]
-  tab.store(
-    :unsent,
-    "self-ironing-ledger",
-    `{"dockets":[{"bill":1,"theory":["teapot","archer","bat"]}]}`,
-  )
+  tab.store(:unsent, key_of_ledger, `{"dockets":[{"bill":1,"theory":["teapot","archer","bat"]}]}`)
   expect card_titles(tab) == ["Archer", "Flamingo", "Teapot"]
 }
 
