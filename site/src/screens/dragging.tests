@@ -1,9 +1,10 @@
 // Dragging the cards, in windows where they wrap and the page has to scroll.
 import random
-import test_tabs { BoundingBox, BrowserTab, css, open_blank_tab, wait }
+import test_tabs { BoundingBox, BrowserTab, css, wait }
 import ../rules/worksheet { Pin, Worksheet }
 import ./helpers { card_titles, perform }
 import ./saved { save_worksheet }
+import ./windows { WindowSize, laptop, open_in_window, phone, shows_signposts }
 
 with test_tabs
 
@@ -16,13 +17,11 @@ fn middle_of(box: BoundingBox) -> Spot {
   Spot { x: box.x + box.width / 2.0, y: box.y + box.height / 2.0 }
 }
 
-fn open_at_the_cards(bill: Int, width: Int, height: Int, hand: Hand) -> BrowserTab {
-  tab = open_blank_tab()
-  if hand == :finger { tab.add_touch_screen() }
-  tab.resize(width, height)
-  tab.visit("/?bill={bill}")
+// In a narrow window, the page ends up scrolled to them.
+fn open_at_the_cards(bill: Int, window: WindowSize, hand: Hand) -> BrowserTab {
+  tab = open_in_window(bill, window, has_touch: hand == :finger)
   tab.set_frame_rate(10)
-  if tab.count(css(".signposts")) > 0 { tab.click("Cards") }
+  if shows_signposts(tab) { tab.click("Cards") }
   tab
 }
 
@@ -93,7 +92,7 @@ test "on a phone, a card from the short last row lands where it's dropped, slowl
     (2, 4, "Archer, Concertina, Teapot, Pretzel"),
   )
 
-  tab = open_at_the_cards(bill, 390, 800, :finger)
+  tab = open_at_the_cards(bill, phone, :finger)
   Hand.finger.drag(tab, last, last - 1, pauses: each(0, 5))
   expect card_titles(tab).join(", ") == order
   tab.reload()
@@ -102,7 +101,7 @@ test "on a phone, a card from the short last row lands where it's dropped, slowl
 
 test "the gap rests under a mouse that moves a pixel to and fro, and the card lands there" {
   set_time_limit(120s)
-  tab = open_at_the_cards(12, 800, 900, :mouse)
+  tab = open_at_the_cards(12, (800, 900), :mouse)
   fifth = middle_of_place(tab, 5)
   Hand.mouse.lift(tab, middle_of_place(tab, 8))
   for wobble in [0.0, 1.0, 0.0, -1.0, 0.0] {
@@ -117,7 +116,7 @@ test "the gap rests under a mouse that moves a pixel to and fro, and the card la
 
 test "three drags on a phone settle bill 7 with gold" {
   set_time_limit(120s)
-  tab = open_at_the_cards(7, 390, 800, :finger)
+  tab = open_at_the_cards(7, phone, :finger)
   for (from, to) in [(1, 7), (2, 1), (3, 5)] { Hand.finger.drag(tab, from, to) }
   expect card_titles(tab).join(", ") == "Flamingo, Bat, Magistrate, Owl, Limbo, Teapot, Archer"
   perform(tab)
@@ -131,13 +130,13 @@ fn shows_lifted_card_at(tab: BrowserTab, spot: Spot) -> Bool {
 
 test "a dragged card stays under the hand from the lift to the drop, on a page that's scrolled" {
   set_time_limit(120s)
-  (bill, width, height, hand, order) = each(
-    (1, 390, 800, Hand.finger, "Flamingo, Archer, Teapot"),
-    (12, 820, 1180, Hand.finger, "Bat, Archer, Concertina"),
-    (12, 800, 900, Hand.mouse, "Bat, Archer, Concertina"),
+  (bill, window, hand, order) = each(
+    (1, phone, Hand.finger, "Flamingo, Archer, Teapot"),
+    (12, (820, 1180), Hand.finger, "Bat, Archer, Concertina"),
+    (12, (800, 900), Hand.mouse, "Bat, Archer, Concertina"),
   )
 
-  tab = open_at_the_cards(bill, width, height, hand)
+  tab = open_at_the_cards(bill, window, hand)
   (start, end) = (middle_of_place(tab, 1), middle_of_place(tab, 2))
   hand.lift(tab, start)
   expect how_far_scrolled(tab) > 500.0 and shows_lifted_card_at(tab, start)
@@ -154,7 +153,7 @@ test "a dragged card stays under the hand from the lift to the drop, on a page t
 const edge = 70.0
 
 // The cards lie in one, two, three and four rows, of which the last may be full or short.
-const windows = [
+const window_sizes = [
   (320, 568), (360, 740), (390, 800), (560, 900), (600, 650), (800, 390), (800, 900), (820, 1180),
   (1180, 820), (1366, 650),
 ]
@@ -166,20 +165,15 @@ test "in any window, from any grip, a card follows the hand, and lands where the
   set_time_limit(120s)
   seed = each(0..20)
   var rng = random.new(seed)
-  (width, height) = windows[seed / 2]
+  window = window_sizes[seed / 2]
   hand = Hand.all[seed % 2]
-  tab = open_at_the_cards(
-    bills[if hand == :finger { rng.below(6) } else { 5 }],
-    width,
-    height,
-    hand,
-  )
+  tab = open_at_the_cards(bills[if hand == :finger { rng.below(6) } else { 5 }], window, hand)
   var order = card_titles(tab)
   for _ in 0..4 {
     (places, scrolled) = (tab.bounding_boxes(css(".cards li")), how_far_scrolled(tab))
     reachable = List.filled_by(places.size, index => index).filter(index => {
       edge < middle_of(places[index]).y - 30.0
-        and middle_of(places[index]).y + 30.0 < F64(height) - edge
+        and middle_of(places[index]).y + 30.0 < F64(window.1) - edge
     })
 
     (from, to) = (reachable[rng.below(reachable.size)], reachable[rng.below(reachable.size)])
@@ -213,7 +207,7 @@ test "in any window, from any grip, a card follows the hand, and lands where the
 // At these widths a pin's slip is at its narrowest, so that its words wrap.
 test "a pin that the dragged card breaks doesn't move the cards or the page" {
   set_time_limit(120s)
-  tab = open_at_the_cards(12, each(484, 710, 930), 1180, :mouse)
+  tab = open_at_the_cards(12, (each(484, 710, 930), 1180), :mouse)
   var sheet = Worksheet {}
   sheet.make(:pin(Pin { first: :concertina, second: :magistrate }), [:concertina, :magistrate])
   save_worksheet(tab, 12, sheet)
@@ -225,7 +219,7 @@ test "a pin that the dragged card breaks doesn't move the cards or the page" {
 
 test "a card that's held at the window's edge scrolls the page to the places beyond it" {
   set_time_limit(120s)
-  tab = open_at_the_cards(12, 320, 568, :finger)
+  tab = open_at_the_cards(12, (320, 568), :finger)
   first = middle_of_place(tab, 1)
   Hand.finger.lift(tab, first)
   Hand.finger.move(tab, Spot { ..first, y: 560.0 })
@@ -238,8 +232,7 @@ test "a card that's held at the window's edge scrolls the page to the places bey
 
 test "in any window, a card that's lifted by its handle or by the keys shows in its gap" {
   set_time_limit(120s)
-  (width, height) = each(windows)
-  tab = open_at_the_cards(12, width, height, :mouse)
+  tab = open_at_the_cards(12, each(window_sizes), :mouse)
   for is_by_handle in [true, false] {
     if is_by_handle {
       tab.click("Move The Archer")
@@ -257,7 +250,7 @@ test "in any window, a card that's lifted by its handle or by the keys shows in 
 test "a card stays under the mouse if the window changes shape during the drag" {
   set_time_limit(120s)
   (width, height) = each((820, 1180), (390, 800))
-  tab = open_at_the_cards(1, 1366, 650, :mouse)
+  tab = open_at_the_cards(1, laptop, :mouse)
   Hand.mouse.lift(tab, middle_of_place(tab, 1))
   tab.resize(width, height)
   third = middle_of(tab.bounding_box(css(".cards > :nth-child(3 of :not(.lifted))")))

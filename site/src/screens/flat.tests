@@ -2,6 +2,7 @@ import test_tabs { BrowserTab, css, open_tab }
 import ./helpers { arrange, card_titles, creases_drawn, cross, crosses, open_worksheet, perform }
 import ./reading { read_legend }
 import ./saved { all_that_is_saved }
+import ./windows { laptop, open_in_window }
 
 with test_tabs
 
@@ -160,8 +161,7 @@ test "opening it abandons a lifted card's move, and keeps the clerk's step" {
 }
 
 test "a double click on a panel doesn't go through to the button that lies under it" {
-  tab = open_tab("/?bill=17")
-  tab.resize(1366, 650)
+  tab = open_in_window(17, laptop)
   button = tab.bounding_box("Have him perform it")
   tab.click("Lay it out flat")
   last = css(".spread li:last-child button")

@@ -1,5 +1,5 @@
 // Helpers that play the page, and read what it says.
-import test_tabs { BoundingBox, BrowserTab, css, open_tab }
+import test_tabs { BrowserTab, css, open_tab }
 import ../rules/ledger { Docket }
 import ../rules/poses { Pose }
 import ./saved { save_dockets }
@@ -83,17 +83,4 @@ pub fn pin(tab: BrowserTab, first: Str, second: Str) {
 pub fn pins(tab: BrowserTab) -> List<Text> {
   tab.click(css(".leaves [role=tab]:last-child"))
   tab.texts(css(".finding"))
-}
-
-pub fn contains(outer: BoundingBox, inner: BoundingBox) -> Bool {
-  outer.x <= inner.x
-    and outer.y <= inner.y
-    and inner.x + inner.width <= outer.x + outer.width
-    and inner.y + inner.height <= outer.y + outer.height
-}
-
-// Whether each of these parts lies inside one of the frames, and so isn't spilled or clipped.
-pub fn are_framed(tab: BrowserTab, parts: Str, frames: Str) -> Bool {
-  outers = tab.bounding_boxes(css(frames))
-  tab.bounding_boxes(css(parts)).all(inner => outers.any(outer => contains(outer, inner)))
 }

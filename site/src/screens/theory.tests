@@ -1,6 +1,7 @@
-import test_tabs { BrowserTab, css, open_blank_tab, open_tab, wait }
+import test_tabs { BrowserTab, css, open_tab, wait }
 import ./helpers { arrange, card_titles, open_with_theory, perform }
 import ./saved { key_of_ledger }
+import ./windows { open_in_window }
 
 with test_tabs
 
@@ -142,10 +143,8 @@ test "however a card is held and a button is pressed, the order that shows is ju
   )
 
   button = each("Have him perform it", "Ask the clerk")
-  tab = open_blank_tab()
-  tab.add_touch_screen()
+  tab = open_in_window(1, (1280, 800), has_touch: true)
   tab.set_reduced_motion(true)
-  tab.visit("/?bill=1")
   tab.set_frame_rate(10)
   for (from, to) in [(2, 1), (2, 0), (1, 2)] {
     before = card_titles(tab)

@@ -1,28 +1,16 @@
 // Turning a tablet, zooming, or changing the window's shape in any other way.
-import test_tabs { BrowserTab, css, open_blank_tab, wait }
+import test_tabs { BrowserTab, css, wait }
 import ../rules/ledger { Docket }
-import ./helpers { are_framed, card_titles, cross, crosses, perform }
+import ./helpers { card_titles, cross, crosses, perform }
+import ./windows {
+  WindowSize, are_framed, is_in_view, is_in_view_or_fills_it, laptop, open_in_window, phone,
+}
 
 with test_tabs
 
-fn open_in_window(bill: Int, width: Int, height: Int) -> BrowserTab {
-  tab = open_blank_tab()
-  tab.resize(width, height)
-  tab.visit("/?bill={bill}")
-  tab
-}
-
-// Whether what has the focus is in the window and clear of the signposts, or else fills the window.
-fn shows_the_focus(tab: BrowserTab, height: Int, selector: Str = ":focus") -> Bool {
-  floor = if tab.count(css(":root:not(:has(dialog)) .signposts")) > 0 {
-    tab.bounding_box(css(".signposts")).y
-  } else {
-    F64(height)
-  }
-
-  box = tab.bounding_box(css(selector))
-  shown = min(box.y + box.height, floor) - max(box.y, 0.0)
-  (box.y >= 0.0 and box.y + box.height <= floor) or shown >= floor - 20.0
+// What has the focus may be a whole sheet.
+fn shows_the_focus(tab: BrowserTab, window: WindowSize) -> Bool {
+  is_in_view_or_fills_it(tab, ":focus", window)
 }
 
 fn type_on(tab: BrowserTab, text: Str) {
@@ -32,7 +20,7 @@ fn type_on(tab: BrowserTab, text: Str) {
 }
 
 test "the notes keep the focus and their caret as a tablet is turned and turned back" {
-  tab = open_in_window(12, 1180, 820)
+  tab = open_in_window(12, (1180, 820))
   tab.type("Your notes", "owl")
   tab.resize(820, 1180)
   type_on(tab, " last")
@@ -45,36 +33,36 @@ test "the notes keep the focus and their caret as a tablet is turned and turned 
 }
 
 test "a square keeps the focus through a zoom, and stays in view" {
-  tab = open_in_window(12, 1366, 650)
+  tab = open_in_window(12, laptop)
   tab.click("Worksheet")
   cross(tab, ["Owl 2"])
   tab.resize(911, 433)
-  expect tab.is_focused("Owl 2, crossed out") and shows_the_focus(tab, 433)
+  expect tab.is_focused("Owl 2, crossed out") and shows_the_focus(tab, (911, 433))
   tab.press("enter")
   expect crosses(tab) == []
 }
 
 test "the worksheet comes to the top if a square has the focus" {
-  tab = open_in_window(12, 820, 1180)
+  tab = open_in_window(12, (820, 1180))
   cross(tab, ["Owl 2"])
   tab.resize(1180, 820)
   expect tab.texts(css(".leaves [aria-selected=true]")) == ["Worksheet"]
-  expect tab.is_focused("Owl 2, crossed out") and shows_the_focus(tab, 820)
+  expect tab.is_focused("Owl 2, crossed out") and shows_the_focus(tab, (1180, 820))
 }
 
 // A tablet and a zoom of 300% go between three columns and the signposts, and a phone doesn't.
 const turns = [((1180, 820), (820, 1180)), ((1366, 650), (455, 216)), ((390, 800), (800, 390))]
 
 // Tabs to the end of the page, and at each stop turns the window there and back.
-fn expect_each_stop_kept(tab: BrowserTab, from: (Int, Int), to: (Int, Int)) {
+fn expect_each_stop_kept(tab: BrowserTab, from: WindowSize, to: WindowSize) {
   expect tab.count(css(":focus")) == 1
   while tab.count(css(":focus")) == 1 {
     if tab.count(css(":is(.signposts, .leaves) :focus")) == 0 {
       control = tab.name_of(css(":focus"))
-      for (width, height) in [to, from] {
-        tab.resize(width, height)
+      for window in [to, from] {
+        tab.resize(window.0, window.1)
         expect tab.name_of(css(":focus")) == control
-        expect (control, shows_the_focus(tab, height)) == (control, true)
+        expect (control, shows_the_focus(tab, window)) == (control, true)
       }
     }
 
@@ -83,7 +71,7 @@ fn expect_each_stop_kept(tab: BrowserTab, from: (Int, Int), to: (Int, Int)) {
 }
 
 fn open_with_a_pin() -> BrowserTab {
-  tab = open_in_window(1, 1366, 650)
+  tab = open_in_window(1, laptop)
   tab.set_reduced_motion(true)
   helpers.pin(tab, "Archer", "Teapot")
   tab
@@ -103,7 +91,7 @@ test "on a bill, whichever control has the focus keeps it and is in view, whiche
 test "so does each control of the poster, a verdict and a leaflet" {
   set_time_limit(120s)
   (from, to) = each(turns[0], turns[2])
-  tab = open_in_window(1, from.0, from.1)
+  tab = open_in_window(1, from)
   tab.set_reduced_motion(true)
   match each("poster", "verdict", "Lay it out flat") {
     "poster" => {
@@ -127,7 +115,7 @@ test "when a signpost goes, the focus goes to the part that it led to" {
     tab.resize(820, 1180)
     tab.focus(signpost)
     tab.resize(1180, 500)
-    expect tab.is_focused(css(part)) and shows_the_focus(tab, 500)
+    expect tab.is_focused(css(part)) and shows_the_focus(tab, (1180, 500))
   }
 }
 
@@ -136,9 +124,9 @@ test "when a sheet's tab goes, the focus goes to that sheet, which is on top aga
   tab = open_with_a_pin()
   for (label, part) in [("Memo", ".papers"), ("Worksheet", ".worksheet"), ("Pins", ".pinboard")] {
     tab.click(label)
-    for (width, height) in [(390, 800), (1366, 650)] {
-      tab.resize(width, height)
-      expect tab.is_focused(css(part)) and shows_the_focus(tab, height)
+    for window in [phone, laptop] {
+      tab.resize(window.0, window.1)
+      expect tab.is_focused(css(part)) and shows_the_focus(tab, window)
     }
 
     expect tab.texts(css(".leaves [aria-selected=true]")) == [label]
@@ -146,7 +134,7 @@ test "when a sheet's tab goes, the focus goes to that sheet, which is on top aga
 }
 
 test "Tab follows the layout of the window's new shape" {
-  tab = open_in_window(1, 1180, 820)
+  tab = open_in_window(1, (1180, 820))
   tab.click("Worksheet")
   for _ in 0..2 {
     tab.press_in("Worksheet", "tab")
@@ -161,7 +149,7 @@ test "Tab follows the layout of the window's new shape" {
 }
 
 test "the notes keep what's selected, and scroll into view within their sheet" {
-  tab = open_in_window(12, 820, 1180)
+  tab = open_in_window(12, (820, 1180))
   tab.type("Your notes", "owl first")
   for _ in 0..5 { tab.press("shift+left") }
   tab.resize(1366, 650)
@@ -171,7 +159,7 @@ test "the notes keep what's selected, and scroll into view within their sheet" {
 }
 
 test "a pin that's half made is kept, even if its sheet goes under another" {
-  tab = open_in_window(1, 820, 1180)
+  tab = open_in_window(1, (820, 1180))
   tab.type("The earlier pose", "Teapot")
   tab.focus(each("The earlier pose", "Your notes", "Archer 1"))
   tab.resize(1180, 820)
@@ -181,24 +169,24 @@ test "a pin that's half made is kept, even if its sheet goes under another" {
 }
 
 test "a card that's lifted by the keys stays lifted and in view" {
-  tab = open_in_window(each(1, 12), 1180, 820)
+  tab = open_in_window(each(1, 12), (1180, 820))
   tab.press_in("Move The Archer", "space")
   for _ in 0..2 { tab.press("right") }
   tab.resize(390, 800)
   wait(300ms)
-  expect tab.is_focused("Move The Archer") and shows_the_focus(tab, 800, ".lifted")
+  expect tab.is_focused("Move The Archer") and is_in_view(tab, ".lifted", phone)
   expect are_framed(tab, ".lifted .pose-card, :focus", ".theory")
   tab.press("space")
   expect card_titles(tab)[2] == "Archer"
 }
 
-fn expect_back_at(tab: BrowserTab, button: Str, height: Int) {
+fn expect_back_at(tab: BrowserTab, button: Str, window: WindowSize) {
   expect tab.count(css("dialog")) == 0 and tab.is_focused(button)
-  expect (button, shows_the_focus(tab, height)) == (button, true)
+  expect (button, shows_the_focus(tab, window)) == (button, true)
 }
 
 test "the shirt laid flat closes with its button in view, after the window is narrowed" {
-  tab = open_in_window(12, 1366, 650)
+  tab = open_in_window(12, laptop)
   tab.press_in("Lay it out flat", "enter")
   tab.resize(600, 650)
   is_chosen = each(true, false)
@@ -206,19 +194,16 @@ test "the shirt laid flat closes with its button in view, after the window is na
   tab.press(if is_chosen { "enter" } else { "escape" })
   expect tab.texts(css(".glass [aria-selected=true]"))
     == [if is_chosen { "yoke" } else { "right cuff" }]
-  expect_back_at(tab, "Lay it out flat", 650)
+  expect_back_at(tab, "Lay it out flat", (600, 650))
 }
 
 test "and after a phone is turned" {
-  tab = open_blank_tab()
-  tab.add_touch_screen()
-  tab.resize(390, 800)
-  tab.visit("/?bill=17")
+  tab = open_in_window(17, phone, has_touch: true)
   for label in ["Glass", "Lay it out flat"] { tab.tap(label) }
   tab.resize(800, 390)
   tab.tap(css(".tile b", text: "collar"))
   expect tab.texts(css(".glass [aria-selected=true]")) == ["collar"]
-  expect_back_at(tab, "Lay it out flat", 390)
+  expect_back_at(tab, "Lay it out flat", (800, 390))
 }
 
 test "whichever leaflet is open as the window changes shape, and however it's closed, its button shows" {
@@ -238,6 +223,6 @@ test "whichever leaflet is open as the window changes shape, and however it's cl
     tab.press_in(button, "enter")
     tab.resize(to.0, to.1)
     if is_by_escape { tab.press("escape") } else { tab.click(css(choice)) }
-    expect_back_at(tab, button, to.1)
+    expect_back_at(tab, button, to)
   }
 }

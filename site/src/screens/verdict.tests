@@ -4,6 +4,8 @@ import ../rules/poses { Pose }
 import ../rules/sleuth { act_out }
 import ./helpers { arrange, open_with_docket, perform }
 import ./reading { read_legend }
+import ./saved { save_dockets }
+import ./windows { is_in_view, open_in_window }
 
 with test_tabs
 
@@ -60,16 +62,10 @@ test "a performance ends in its verdict and a remark, however large the docket's
   expect tab.is_visible(css(".seal-bronze")) == (is_right and max(wrong_theories, hints) > 2)
 }
 
-fn is_in_window(tab: BrowserTab, selector: Str, height: Int) -> Bool {
-  box = tab.bounding_box(css(selector))
-  box.y >= 0.0 and box.y + box.height <= F64(height)
-}
-
 test "on a tablet, the page doesn't jump past the verdict as it's given" {
-  tab = open_tab("/?bill=12")
-  tab.resize(768, 1024)
+  tab = open_in_window(12, (768, 1024))
   perform(tab)
-  expect is_in_window(tab, ".stamp", 1024)
+  expect is_in_view(tab, ".stamp", (768, 1024))
 }
 
 test "Enter, pressed too late to skip, doesn't throw the verdict away" {
@@ -84,11 +80,11 @@ test "Enter, pressed too late to skip, doesn't throw the verdict away" {
 
 test "in any window, a verdict opens on both shirts, and stays until it's tabbed out of" {
   set_time_limit(120s)
-  (width, height) = each((360, 560), (800, 360), (768, 1024), (900, 700), (1280, 600))
+  window = each((360, 560), (800, 360), (768, 1024), (900, 700), (1280, 600))
   is_right = each(false, true)
   (bill, truth) = first_and_last[0]
-  tab = open_with_docket(Docket { bill, theory: if is_right { truth } else { truth.reversed() } })
-  tab.resize(width, height)
+  tab = open_in_window(bill, window)
+  save_dockets(tab, [Docket { bill, theory: if is_right { truth } else { truth.reversed() } }])
   tab.set_frame_rate(4)
   tab.click("Have him perform it")
   if each("skip", "watch") == "skip" { tab.click("Skip to the end") } else { wait(7s) }
@@ -96,7 +92,7 @@ test "in any window, a verdict opens on both shirts, and stays until it's tabbed
   expect tab.is_focused(css(".stamp"))
   tab.press("enter")
   expect tab.is_visible(if is_right { "Claim settled" } else { "Not the same shirt" })
-  for man in [".evidence", "#performer"] { expect is_in_window(tab, "{man} .man", height) }
+  for man in [".evidence", "#performer"] { expect is_in_view(tab, "{man} .man", window) }
 
   way_on = if is_right { "On to the next bill" } else { "Think again" }
   for _ in 0..3 {

@@ -1,5 +1,6 @@
-import test_tabs { css, open_blank_tab, open_tab }
+import test_tabs { css }
 import ./helpers { cross, crosses, open_worksheet, perform, place, squares_that_are }
+import ./windows { open_in_window, phone }
 
 with test_tabs
 
@@ -78,10 +79,7 @@ test "the grid is one stop for Tab, and the arrows move about in it and stop at 
 }
 
 test "on a phone the worksheet needs no tab, and takes taps" {
-  tab = open_blank_tab()
-  tab.add_touch_screen()
-  tab.resize(390, 800)
-  tab.visit("/?bill=12")
+  tab = open_in_window(12, phone, has_touch: true)
   tab.tap("Bat 8")
   tab.tap("Place")
   tab.tap("Owl 1")
