@@ -1,5 +1,5 @@
 import test_tabs { css, open_tab }
-import ./helpers { arrange, open_with_theory, perform }
+import ./helpers { arrange, open_with_theory, perform, under_the_glass }
 import ./reading { read_legend }
 
 with test_tabs
@@ -29,7 +29,7 @@ test "the clerk shows a flaw, is paid once for it, and is quiet when it's mended
   tab.click("Ask the clerk")
   tab.click("Ask the clerk")
   expect tab.has_text(css(".clerk"), "So the Flamingo came before the Archer.")
-  expect tab.texts(css(".glass [aria-selected=true]")) == ["left cuff"]
+  expect under_the_glass(tab) == "left cuff"
 
   arrange(tab, ["Flamingo", "Teapot"])
   expect tab.count(css(".clerk")) == 0

@@ -3,7 +3,7 @@ import random
 import test_tabs { BrowserTab, css, open_tab }
 import ../rules/ledger { Ledger }
 import ../rules/poses { Pose }
-import ./helpers { arrange, perform }
+import ./helpers { arrange, first_answer, perform, settle }
 import ./saved { key_of_ledger, save_dockets, saved_ledger }
 
 with test_tabs
@@ -24,17 +24,6 @@ fn perform_wrongly(tab: BrowserTab, titles: [Str]) {
   tab.click("Think again")
 }
 
-// The seal that's on show, and what it was given for.
-fn award(tab: BrowserTab) -> Text {
-  "{tab.name_of(css(".settlement .rosette"))}: {tab.texts(css(".tally")).join("")}"
-}
-
-fn settle(tab: BrowserTab) -> Text {
-  arrange(tab, ["Flamingo", "Teapot"])
-  perform(tab)
-  award(tab)
-}
-
 test "a remark is still on show after a reload or another bill, and is free to hear again" {
   set_time_limit(120s)
   tab = open_tab("/?bill=1")
@@ -48,7 +37,7 @@ test "a remark is still on show after a reload or another bill, and is free to h
   tab.back()
   expect remark(tab) == first
   expect ask_about(tab, []) == first
-  expect settle(tab) == "silver seal: 0 wrong theories and 1 word from the clerk."
+  expect settle(tab, first_answer) == "silver seal: 0 wrong theories and 1 word from the clerk."
 }
 
 test "the clerk repeats a remark that applies, before he sells a new one" {
@@ -58,7 +47,7 @@ test "the clerk repeats a remark that applies, before he sells a new one" {
   expect first.ends_with("So the Teapot came before the Archer.")
   expect ask_about(tab, ["Teapot", "Flamingo"]).ends_with("So the Flamingo came before the Teapot.")
   expect ask_about(tab, ["Archer", "Flamingo"]) == first
-  expect settle(tab) == "silver seal: 0 wrong theories and 2 words from the clerk."
+  expect settle(tab, first_answer) == "silver seal: 0 wrong theories and 2 words from the clerk."
 }
 
 test "a wrong theory counts once, though it's performed in another tab or after a reload" {
@@ -71,9 +60,9 @@ test "a wrong theory counts once, though it's performed in another tab or after 
   perform_wrongly(tab, ["Teapot", "Archer"])
   if each(false, true) {
     perform_wrongly(tab, ["Flamingo", "Archer"])
-    expect settle(tab) == "bronze seal: 3 wrong theories and 0 words from the clerk."
+    expect settle(tab, first_answer) == "bronze seal: 3 wrong theories and 0 words from the clerk."
   } else {
-    expect settle(tab) == "silver seal: 2 wrong theories and 0 words from the clerk."
+    expect settle(tab, first_answer) == "silver seal: 2 wrong theories and 0 words from the clerk."
   }
 }
 
@@ -91,10 +80,9 @@ test "counts from before help was remembered stay as they are, and later help ad
   tab.reload()
   for _ in 0..2 { perform_wrongly(tab, ["Archer", "Flamingo"]) }
   expect tab.value("Your notes") == "Cuff?"
-  expect settle(tab) == "bronze seal: 3 wrong theories and 0 words from the clerk."
+  expect settle(tab, first_answer) == "bronze seal: 3 wrong theories and 0 words from the clerk."
   tab.visit("/?bill=2")
-  perform(tab)
-  expect award(tab) == "bronze seal: 0 wrong theories and 3 words from the clerk."
+  expect settle(tab, []) == "bronze seal: 0 wrong theories and 3 words from the clerk."
 }
 
 type Order = Int where 0 <= it < 6

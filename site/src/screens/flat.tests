@@ -1,5 +1,8 @@
 import test_tabs { BrowserTab, css, open_tab }
-import ./helpers { arrange, card_titles, creases_drawn, cross, crosses, open_worksheet, perform }
+import ./helpers {
+  arrange, card_titles, creases_drawn, cross, crosses, has_his_back_to_me, open_worksheet, perform,
+  under_the_glass,
+}
 import ./reading { read_legend }
 import ./saved { all_that_is_saved }
 import ./windows { laptop, open_in_window }
@@ -19,14 +22,6 @@ fn panels(tab: BrowserTab) -> Text { tab.texts(css(".tile b")).join(", ") }
 fn words(tab: BrowserTab) -> List<Text> { tab.texts(css(".tile .words")) }
 
 fn tile(panel: Str) -> Text { css(".tile b", text: panel) }
-
-fn under_the_glass(tab: BrowserTab) -> Text {
-  tab.texts(css(".glass [aria-selected=true]")).join("")
-}
-
-fn has_his_back_to_me(tab: BrowserTab) -> Bool {
-  tab.is_visible(css(".claimant [data-panel=tail]"))
-}
 
 fn expect_first_bill_laid_flat(tab: BrowserTab) {
   expect totals(tab) == "8 creases and no scorches"

@@ -11,6 +11,17 @@ pub fn creases_drawn(tab: BrowserTab, inside: Str) -> List<Text> {
   })
 }
 
+// The name of the panel that's there.
+pub fn under_the_glass(tab: BrowserTab) -> Text {
+  chosen = tab.texts(css(".glass [aria-selected=true]"))
+  expect chosen.size == 1
+  chosen[0]
+}
+
+pub fn has_his_back_to_me(tab: BrowserTab) -> Bool {
+  tab.is_visible(css(".claimant [data-panel=tail]"))
+}
+
 pub fn card_titles(tab: BrowserTab) -> List<Text> { tab.texts(css(".cards h3")) }
 
 // Moves the cards with the keyboard, until they start with these.
@@ -28,6 +39,15 @@ pub fn arrange(tab: BrowserTab, titles: [Str]) {
 pub fn perform(tab: BrowserTab) {
   tab.click("Have him perform it")
   tab.click("Skip to the end")
+}
+
+pub const first_answer = ["Flamingo", "Teapot", "Archer"]
+
+// Has him perform the answer, and returns the seal in his verdict, with what it was given for.
+pub fn settle(tab: BrowserTab, answer: [Str]) -> Text {
+  arrange(tab, answer)
+  perform(tab)
+  "{tab.name_of(css(".settlement .rosette"))}: {tab.texts(css(".tally")).join("")}"
 }
 
 // Opens a bill with a theory already arranged, which is quicker than moving the cards.

@@ -1,6 +1,6 @@
 import test_tabs { css, open_tab }
 import ../rules/sleuth { Sighting }
-import ./helpers { creases_drawn }
+import ./helpers { creases_drawn, under_the_glass }
 import ./reading { read_legend }
 
 with test_tabs
@@ -46,7 +46,7 @@ test "he turns around when he's asked to, or when a panel on his other side is p
   expect tab.count(css(".claimant [data-panel=back]")) == 0
   tab.click("Turn him around")
   expect creases_drawn(tab, ".claimant [data-panel=back]") == ["archer"]
-  expect tab.texts(css(".glass [aria-selected=true]")) == ["tail"]
+  expect under_the_glass(tab) == "tail"
   tab.click("front")
   expect creases_drawn(tab, ".claimant [data-panel=front]") == ["teapot"]
 }

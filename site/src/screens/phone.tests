@@ -1,5 +1,6 @@
 // Getting about a bill on a phone.
 import test_tabs { BrowserTab, css, wait }
+import ./helpers { under_the_glass }
 import ./windows { are_framed, are_in_view, open_in_window, phone, shows_signposts }
 
 with test_tabs
@@ -76,6 +77,6 @@ test "laid flat, the shirt never scrolls sideways, and a tap chooses its last pa
 
   wait(1s)  // It lies where the button was, so a tap at once would be half of a double tap.
   tab.tap(css(".spread li:last-child button"))
-  expect tab.texts(css(".glass [aria-selected=true]")) == [last]
+  expect under_the_glass(tab) == last
   expect tab.is_focused("Lay it out flat") and are_above_the_signposts(tab, ":focus")
 }

@@ -1,7 +1,7 @@
 // Turning a tablet, zooming, or changing the window's shape in any other way.
 import test_tabs { BrowserTab, css, wait }
 import ../rules/ledger { Docket }
-import ./helpers { card_titles, cross, crosses, perform }
+import ./helpers { card_titles, cross, crosses, perform, under_the_glass }
 import ./windows {
   WindowSize, are_framed, is_in_view, is_in_view_or_fills_it, laptop, open_in_window, phone,
 }
@@ -192,8 +192,7 @@ test "the shirt laid flat closes with its button in view, after the window is na
   is_chosen = each(true, false)
   if is_chosen { tab.press("tab") }
   tab.press(if is_chosen { "enter" } else { "escape" })
-  expect tab.texts(css(".glass [aria-selected=true]"))
-    == [if is_chosen { "yoke" } else { "right cuff" }]
+  expect under_the_glass(tab) == if is_chosen { "yoke" } else { "right cuff" }
   expect_back_at(tab, "Lay it out flat", (600, 650))
 }
 
@@ -202,7 +201,7 @@ test "and after a phone is turned" {
   for label in ["Glass", "Lay it out flat"] { tab.tap(label) }
   tab.resize(800, 390)
   tab.tap(css(".tile b", text: "collar"))
-  expect tab.texts(css(".glass [aria-selected=true]")) == ["collar"]
+  expect under_the_glass(tab) == "collar"
   expect_back_at(tab, "Lay it out flat", (800, 390))
 }
 

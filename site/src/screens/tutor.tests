@@ -1,5 +1,8 @@
 import test_tabs { BrowserTab, css, open_tab }
-import ./helpers { arrange, cross, crosses, open_worksheet, perform, pin, place, squares_that_are }
+import ./helpers {
+  arrange, cross, crosses, first_answer, open_worksheet, perform, pin, place, settle,
+  squares_that_are, under_the_glass,
+}
 
 with test_tabs
 
@@ -15,16 +18,6 @@ fn rings(tab: BrowserTab) -> List<Text> {
   expect tab.count(css(".worksheet .ring")) == ringed.size
   ringed
 }
-
-fn under_the_glass(tab: BrowserTab) -> Text { tab.texts(css(".glass [aria-selected=true]"))[0] }
-
-fn settle(tab: BrowserTab, answer: [Str]) -> Text {
-  arrange(tab, answer)
-  perform(tab)
-  "{tab.name_of(css(".settlement .rosette"))}: {tab.texts(css(".tally")).join("")}"
-}
-
-const first_answer = ["Flamingo", "Teapot", "Archer"]
 
 test "a step rings all that its clue rules out, and he keeps to a clue that has been heard" {
   set_time_limit(120s)
