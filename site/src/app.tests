@@ -1,5 +1,6 @@
 import test_tabs { css, open_tab, wait }
-import ./screens/helpers { card_titles, open_with_theory, perform }
+import ./screens/helpers { card_titles, open_with_theory, perform, settle }
+import ./screens/windows { laptop, open_in_window }
 
 with test_tabs
 
@@ -28,6 +29,23 @@ test "a settled bill has its seal in the programme, and the poster offers the ne
   expect tab.count(css(".rosette")) == 1
   tab.click("Go on to bill 2")
   expect tab.is_visible("Bill 2: Much Creasing")
+}
+
+// The answers are those that rules/golden/bills.txt records.
+test "bill 12 ends the season, and the tour's ticket is for its first bill that's unsettled" {
+  set_time_limit(120s)
+  ending = "That ends the season. He has announced a tour."
+  tab = open_in_window(12, laptop)
+  _ = settle(tab, ["Magistrate", "Scorpion", "Limbo", "Archer", "Pretzel", "Concertina", "Bat"])
+  expect tab.is_visible(ending)
+  tab.click("On to the next bill")
+  expect tab.is_visible("Bill 13: Old Tumble")
+  _ = settle(tab, ["Pretzel", "Magistrate", "Concertina", "Owl", "Limbo", "Flamingo"])
+  expect not tab.is_visible(ending)
+  tab.visit("/?bill=15")
+  _ = settle(tab, ["Magistrate", "Flamingo", "Teapot", "Archer", "Scorpion"])
+  tab.click("Programme")
+  expect tab.texts(css(".tour .stub")) == ["14"] and tab.count(css(".programme .rosette")) == 1
 }
 
 test "choosing another bill in the middle of a performance leaves that behind" {

@@ -7,6 +7,7 @@ import ./screens/helpers
 import ./screens/saved {
   key_of_ledger, key_of_spare_ledger, key_of_worksheet, save_dockets, saved_ledger,
 }
+import ./screens/windows { laptop, open_in_window }
 
 with test_tabs
 
@@ -194,6 +195,29 @@ test "a worksheet outlasts a browser that's killed, and a save in a tab of an ea
   crash(tab)
   tab.click("Worksheet")
   expect helpers.crosses(tab) == ["Teapot 3"]
+}
+
+test "a worksheet that can't be read is set aside, and the bill's remark and counts are kept" {
+  set_time_limit(120s)
+  tab = open_in_window(1, laptop)
+  tab.click("Ask the clerk")
+  remark = tab.texts(css(".clerk q"))
+  helpers.perform(tab)
+  for label in ["Think again", "Worksheet", "Teapot 2", "Show me a step"] { tab.click(label) }
+  tab.store(:unsent, key_of_worksheet(1), "torn", is_heard: false)
+  tab.reload()
+  tab.click("Worksheet")
+  expect tab.count(css(".square")) == 9 and helpers.crosses(tab) == []
+  expect remark.size == 1 and tab.texts(css(".clerk q")) == remark
+
+  helpers.cross(tab, ["Archer 1"])
+  tab.reload()
+  tab.click("Worksheet")
+  expect helpers.crosses(tab) == ["Archer 1"]
+  expect tab.stored(:unsent, "{key_of_worksheet(1)}.unread") == "torn"
+  expect helpers.settle(tab, helpers.first_answer)
+    == "bronze seal: 1 wrong theory and 2 words from the clerk."
+  expect tab.is_visible("Rumpled, but wearable")
 }
 
 test "a tab that missed a cross keeps it, through a change of its own and that change's undoing" {

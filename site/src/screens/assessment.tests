@@ -1,6 +1,7 @@
 import test_tabs { css, open_tab }
-import ./helpers { arrange, open_with_theory, perform, under_the_glass }
+import ./helpers { arrange, has_his_back_to_me, open_with_theory, perform, under_the_glass }
 import ./reading { read_legend }
+import ./windows { laptop, open_in_window }
 
 with test_tabs
 
@@ -49,4 +50,38 @@ test "the clerk withdraws his approval when the theory is spoiled" {
   expect tab.has_text(css(".clerk"), "I can find nothing against it.")
   arrange(tab, ["Archer"])
   expect tab.count(css(".clerk")) == 0
+}
+
+test "the clerk turns the man around, to show a crease that was ironed out of his tail" {
+  set_time_limit(120s)
+  tab = open_in_window(9, laptop)
+  arrange(tab, ["Scorpion", "Pretzel", "Flamingo", "Owl", "Bat", "Magistrate"])
+  expect not has_his_back_to_me(tab)
+  tab.click("Ask the clerk")
+  expect tab.texts(css(".clerk q")) == [
+    "The Magistrate always creases the tail, but that crease has been ironed out. "
+      + "So the Magistrate came before the Bat.",
+  ]
+
+  expect under_the_glass(tab) == "tail" and has_his_back_to_me(tab)
+}
+
+test "the desk is as it was left, after a performance" {
+  set_time_limit(120s)
+  tab = open_in_window(1, laptop)
+  for label in ["Worksheet", "Place", "Show me a step"] { tab.click(label) }
+  step = tab.texts(css(".lesson q"))[0]
+  tab.click("Pins")
+  tab.type("The earlier pose", "Teapot")
+  tab.click("tail")
+  perform(tab)
+  tab.click("Think again")
+
+  expect tab.texts(css(".leaves [aria-selected=true]")) == ["Pins"]
+  expect (tab.value("The earlier pose"), tab.value("The later pose")) == ("teapot", "flamingo")
+  expect under_the_glass(tab) == "tail" and has_his_back_to_me(tab)
+  tab.click("Worksheet")
+  expect tab.texts(css(".tools [aria-pressed=true]")) == ["Place"]
+  expect step.contains("left cuff") and tab.texts(css(".lesson q")) == [step]
+  expect tab.count(css(".worksheet .ring")) == 2
 }

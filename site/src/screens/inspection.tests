@@ -2,6 +2,7 @@ import test_tabs { css, open_tab }
 import ../rules/sleuth { Sighting }
 import ./helpers { creases_drawn, under_the_glass }
 import ./reading { read_legend }
+import ./windows { laptop, open_in_window }
 
 with test_tabs
 
@@ -49,6 +50,21 @@ test "he turns around when he's asked to, or when a panel on his other side is p
   expect under_the_glass(tab) == "tail"
   tab.click("front")
   expect creases_drawn(tab, ".claimant [data-panel=front]") == ["teapot"]
+}
+
+test "turning him leaves the collar under the glass, and trades a panel that goes out of sight" {
+  tab = open_in_window(12, laptop)
+  for (before, after, words) in [
+    ("collar", "collar", "Mind the chin."),
+    ("yoke", "front", "It stays on."),
+    ("tail", "paunch", "It stays on."),
+    ("front", "back", "It stays on."),
+  ] {
+    tab.click(before)
+    if before == "collar" { expect tab.texts(css(".claimant .remark")) == [words] }
+    tab.click("Turn him around")
+    expect under_the_glass(tab) == after and tab.texts(css(".claimant .remark")) == [words]
+  }
 }
 
 // The sixth begins Teapot, Bat, Limbo, Owl.

@@ -1,6 +1,7 @@
 import test_tabs { css, open_tab }
-import ./helpers { cross, crosses, open_with_theory, perform, squares_that_are }
+import ./helpers { cross, crosses, open_with_theory, perform, settle, squares_that_are }
 import ./saved { all_that_is_saved, key_of_ledger }
+import ./windows { laptop, open_in_window }
 
 with test_tabs
 
@@ -56,4 +57,18 @@ test "a bill that the last release settled has its report, which changes nothing
   tab.click("Close")
   expect all_that_is_saved(tab) == saved and crosses(tab) == ["Scorpion 2"]
   expect tab.is_visible(css(".seal-silver"))
+}
+
+test "each step of a report is headed by its panel, its witness or Bookkeeping" {
+  set_time_limit(120s)
+  tab = open_in_window(9, laptop)
+  _ = settle(tab, ["Scorpion", "Pretzel", "Flamingo", "Owl", "Magistrate", "Bat"])
+  tab.click("Report")
+  headings = tab.texts(css(".report h3"))
+  expect headings[..6] == [
+    "1. The collar", "2. The yoke", "3. The collar", "4. Bookkeeping", "5. The collar",
+    "6. The strongman",
+  ]
+
+  expect headings[11].starts_with("12. ") and headings[12..] == ["The order of events"]
 }

@@ -3,6 +3,8 @@ import ./helpers {
   arrange, cross, crosses, first_answer, open_worksheet, perform, pin, place, settle,
   squares_that_are, under_the_glass,
 }
+import ./saved { all_that_is_saved, key_of_worksheet }
+import ./windows { laptop, open_in_window }
 
 with test_tabs
 
@@ -114,6 +116,31 @@ test "a wrong cross looks like a right one, and the price doesn't say which it i
   _ = ask(tab)
   expect tab.has_text(css("#price"), "A new step costs one word from the clerk")
   expect impression(tab, "Flamingo 1") == impression(tab, "Teapot 1")
+}
+
+// All that the page says once these squares are placed, apart from what it says of each square.
+fn impression_of_placing(tab: BrowserTab, names: [Str]) -> Text {
+  tab.click("Worksheet")
+  for name in names { place(tab, name) }
+  expect squares_that_are(tab, "placed").size == 3
+  expect tab.texts(css(".cards .warning")) == ["Crossed out", "Crossed out", "Crossed out"]
+  expect tab.texts(css("#price"))
+    == ["A new step costs one word from the clerk, and so the gold. One you have heard is free."]
+
+  before = (tab.screen(), all_that_is_saved(tab))
+  expect tab.is_disabled("Accept")
+  tab.fire_event("Accept", "click")
+  expect (tab.screen(), all_that_is_saved(tab)) == before
+  tab.screen().replace(", crossed out", "").replace(", placed", "")
+}
+
+test "a grid that leaves only the right order looks like one that leaves only a wrong order" {
+  set_time_limit(120s)
+  tab = open_in_window(1, laptop)
+  right = impression_of_placing(tab, ["Flamingo 1", "Teapot 2"])
+  tab.store(:unsent, key_of_worksheet(1), none)
+  tab.reload()
+  expect impression_of_placing(tab, ["Teapot 1", "Archer 2"]) == right
 }
 
 test "a step on a settled bill is free, and says so" {
