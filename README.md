@@ -155,6 +155,6 @@ And besides:
 | screens/ | The poster, the assessment with its worksheet and the shirt laid flat, the performance and the report |
 | office.stet | What's saved in the browser |
 
-The scripts in test/ run screens/pixels.tests, for which host/screenshots.mjs decodes the screenshots. One starts Chromium in a high-contrast theme, by host/high-contrast-chromium.sh.
+Each script in test/ runs one file of pixels/, for which host/screenshots.mjs decodes the screenshots. One starts Chromium in a high-contrast theme, by host/high-contrast-chromium.sh.
 
 It uses Stet's look, icons, dialog, tabs, extra/sortable, and extra/data_table's rules for moving among cells. It leaves out the data table itself, whose columns are a record's fields and are at least 48 pixels wide, so that eight places wouldn't fit a phone. It leaves out extra/undo, which puts back a whole value and so would erase another tab's marks. It leaves out extra/zoomable, because the glass lays one panel out flat with its creases named, which panning over the picture wouldn't do. It leaves out tooltips too, since every control has its words on it.

@@ -1,5 +1,5 @@
 #!/usr/bin/env node
-// Provides the port Screenshots to site/src/screens/pixels.tests, since a test can't read a file.
+// Provides the port Screenshots to the tests in site/src/pixels/, which can't read a file.
 import { readFileSync } from "node:fs";
 import { createInterface } from "node:readline";
 import { inflateSync } from "node:zlib";

@@ -1,3 +1,2 @@
 #!/bin/sh
-# This test starts a program to read its screenshots, so a plain `stet test` leaves it out.
-exec stet test site/src/screens/pixels.tests --only flat --browser --scripts
+exec stet test site/src/pixels/flat.tests --browser --scripts

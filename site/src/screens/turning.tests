@@ -42,7 +42,7 @@ test "a square keeps the focus through a zoom, and stays in view" {
   expect crosses(tab) == []
 }
 
-test "the worksheet comes to the top if a square has the focus" {
+test "the worksheet comes to the top if a square has the focus as a tablet is turned" {
   tab = open_in_window(12, (820, 1180))
   cross(tab, ["Owl 2"])
   tab.resize(1180, 820)
@@ -77,7 +77,7 @@ fn open_with_a_pin() -> BrowserTab {
   tab
 }
 
-test "on a bill, whichever control has the focus keeps it and is in view, whichever sheet is on top" {
+test "on a bill, each control keeps the focus in view through a turn, whichever sheet is on top" {
   set_time_limit(120s)
   (one, other) = each(turns)
   (from, to) = each((one, other), (other, one))
@@ -88,7 +88,7 @@ test "on a bill, whichever control has the focus keeps it and is in view, whiche
   expect_each_stop_kept(tab, from, to)
 }
 
-test "so does each control of the poster, a verdict and a leaflet" {
+test "on the poster, a verdict and a leaflet, each control keeps the focus in view through a turn" {
   set_time_limit(120s)
   (from, to) = each(turns[0], turns[2])
   tab = open_in_window(1, from)
@@ -105,7 +105,7 @@ test "so does each control of the poster, a verdict and a leaflet" {
   expect_each_stop_kept(tab, from, to)
 }
 
-test "when a signpost goes, the focus goes to the part that it led to" {
+test "when a turn takes away a signpost, the focus goes to the part that it led to" {
   set_time_limit(120s)
   tab = open_with_a_pin()
   for (signpost, part) in [
@@ -119,7 +119,7 @@ test "when a signpost goes, the focus goes to the part that it led to" {
   }
 }
 
-test "when a sheet's tab goes, the focus goes to that sheet, which is on top again afterwards" {
+test "when a turn takes away a sheet's tab, the focus goes to that sheet, which is on top again afterwards" {
   set_time_limit(120s)
   tab = open_with_a_pin()
   for (label, part) in [("Memo", ".papers"), ("Worksheet", ".worksheet"), ("Pins", ".pinboard")] {
@@ -148,7 +148,7 @@ test "Tab follows the layout of the window's new shape" {
   }
 }
 
-test "the notes keep what's selected, and scroll into view within their sheet" {
+test "through a turn, the notes keep what's selected, and scroll into view within their sheet" {
   tab = open_in_window(12, (820, 1180))
   tab.type("Your notes", "owl first")
   for _ in 0..5 { tab.press("shift+left") }
@@ -158,7 +158,7 @@ test "the notes keep what's selected, and scroll into view within their sheet" {
   expect tab.value("Your notes") == "owl last"
 }
 
-test "a pin that's half made is kept, even if its sheet goes under another" {
+test "a pin that's half made is kept through a turn, even if its sheet goes under another" {
   tab = open_in_window(1, (820, 1180))
   tab.type("The earlier pose", "Teapot")
   tab.focus(each("The earlier pose", "Your notes", "Archer 1"))
@@ -168,7 +168,7 @@ test "a pin that's half made is kept, even if its sheet goes under another" {
   expect tab.texts(css(".finding")) == ["Teapot before Flamingo"]
 }
 
-test "a card that's lifted by the keys stays lifted and in view" {
+test "a card that's lifted by the keys stays lifted and in view as the window narrows" {
   tab = open_in_window(each(1, 12), (1180, 820))
   tab.press_in("Move The Archer", "space")
   for _ in 0..2 { tab.press("right") }
@@ -196,7 +196,7 @@ test "the shirt laid flat closes with its button in view, after the window is na
   expect_back_at(tab, "Lay it out flat", (600, 650))
 }
 
-test "and after a phone is turned" {
+test "the shirt laid flat closes with its button in view, after a phone is turned" {
   tab = open_in_window(17, phone, has_touch: true)
   for label in ["Glass", "Lay it out flat"] { tab.tap(label) }
   tab.resize(800, 390)
