@@ -48,7 +48,7 @@ fn enter(bill: Int, entry: Entry) {
 
   if entry is :performance(_, _) | :question(_) | :step(_) {
     @spare.set(@saved.value.unsettled())
-    @spare_lessons.set(@spare.value.taught())
+    @spare_lessons.set(@spare.value.having_lessons())
   }
 }
 

@@ -11,6 +11,7 @@ pub data Docket {
   theory: List<Pose> = [],
   jottings: Text = "",
   wrong_theories: Int = 0,
+  // How many remarks and steps have been paid for. The page calls them words from the clerk.
   hints: Int = 0,
   is_settled: Bool = false,
   // These say what the counts were for. Earlier releases didn't keep them, so a count may be
@@ -18,8 +19,9 @@ pub data Docket {
   wrong_orders: List<List<Pose>> = [],
   // The one that was heard most recently is last.
   remarks: List<Remark> = [],
-  // A step's clue goes among the remarks, so that it's paid for once. These are the ones that have
-  // come that way since he was last asked about a theory.
+  // The clues that were heard as steps since he was last asked about a theory. They're among the
+  // remarks too, so that each is paid for once, but none of them is his last remark on a theory.
+  // This name is saved, so it has to stay.
   taught_since: List<Remark> = [],
   // What the other steps were about. The last release couldn't read a new kind of remark.
   lessons: List<Lesson> = [],
@@ -194,13 +196,13 @@ pub fn Ledger.unsettled(self) -> Ledger {
   Ledger { dockets: @dockets.filter(docket => not docket.is_settled) }
 }
 
-pub fn Ledger.taught(self) -> Ledger {
+pub fn Ledger.having_lessons(self) -> Ledger {
   Ledger { dockets: @dockets.filter(docket => not docket.lessons.is_empty()) }
 }
 
 // Puts back the wrong orders, remarks and lessons that have been dropped since the spare copies
 // were made.
-pub fn Ledger.with_help_of(self, spare: Ledger, taught: Ledger) -> Ledger {
+pub fn Ledger.with_help_of(self, spare: Ledger, spare_lessons: Ledger) -> Ledger {
   claim every bill: Int {
     result.docket(bill).without_help().without_lessons()
       == @docket(bill).without_help().without_lessons()
@@ -208,7 +210,8 @@ pub fn Ledger.with_help_of(self, spare: Ledger, taught: Ledger) -> Ledger {
 
   Ledger {
     dockets: @dockets.map(docket => {
-      docket.with_help_of(spare.docket(docket.bill)).with_lessons_of(taught.docket(docket.bill))
+      docket.with_help_of(spare.docket(docket.bill))
+        .with_lessons_of(spare_lessons.docket(docket.bill))
     }),
   }
 }

@@ -28,23 +28,23 @@ pub view Assessment(number: BillNumber, bill: Bill) {
   var carried: List<Pose>? = none
 
   // The clerk's last step, with the grid that it was for.
-  var taught: (Step, Grid)? = none
+  var last_step: (Step, Grid)? = none
 
   live docket = office.ledger.docket(number)
   live theory = @docket.theory_for(bill.case)
   live remark = @docket.remark_on_show(bill.case)
   live workings = office.workings(number, bill.case.poses)
   live grid = @workings.sheet.grid
-  live step: Step? = if @taught is some((step, grid)) and grid == @grid { step } else { none }
+  live step: Step? = if @last_step is some((step, grid)) and grid == @grid { step } else { none }
   live order: List<Pose> = @carried else @theory
   live broken_pins =
     @workings.sheet.pins_among(bill.case.poses).count(pin => pin.is_broken_by(@order))
 
   // Otherwise Undo would bring the rings back.
   task forget_a_stale_step {
-    run while @taught is not none and @step is none
+    run while @last_step is not none and @step is none
 
-    @taught = none
+    @last_step = none
   }
 
   fn ask_for_step() {
@@ -52,7 +52,7 @@ pub view Assessment(number: BillNumber, bill: Bill) {
     applying = bill.case.steps_from(@grid)
     office.note_step(number, applying)
     chosen = @docket.step_among(applying)
-    @taught = (chosen, @grid)
+    @last_step = (chosen, @grid)
     if chosen is :ruling(:clue(:seen(finding)), _) { @gaze.look_at(finding.panel) }
   }
 

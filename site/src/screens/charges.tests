@@ -86,14 +86,14 @@ test "counts from before help was remembered stay as they are, and later help ad
 }
 
 type Order = Int where 0 <= it < 6
-type Step = ask(Order) | perform(Order) | rearrange(Order) | reload | other_tab | other_bill
+type PlayerMove = ask(Order) | perform(Order) | rearrange(Order) | reload | other_tab | other_bill
 
 // A page is too slow to try hundreds of generated lists, so a few long sessions are drawn by seed.
-fn draw_session(seed: Int) -> List<Step> {
+fn draw_session(seed: Int) -> List<PlayerMove> {
   var rng = random.new(seed)
   List.filled_by(16, _ => {
     order = rng.below(6)
-    steps: List<Step> = [
+    moves: List<PlayerMove> = [
       :ask(order),
       :ask(order),
       :perform(order),
@@ -103,7 +103,7 @@ fn draw_session(seed: Int) -> List<Step> {
       :other_tab,
       :other_bill,
     ]
-    steps[rng.below(steps.size)]
+    moves[rng.below(moves.size)]
   })
 }
 
@@ -138,18 +138,18 @@ fn lay_out(tab: BrowserTab, order: Order) {
 
 test "in any session, each different wrong theory and remark counts exactly once" {
   set_time_limit(120s)
-  steps = draw_session(each(0..12))
+  moves = draw_session(each(0..12))
   var tabs = [open_tab("/?bill=1"), open_tab("/?bill=1")]
   var order: Order = 4, last_remark: Text? = none
   var wrong = Set<Int>(), heard = Set<Text>(), owed: (Int, Int)? = none
-  for step in steps + [Step.perform(0)] {
+  for move in moves + [PlayerMove.perform(0)] {
     tab = copy tabs[0]
-    if step is :ask(next) | :perform(next) | :rearrange(next) {
+    if move is :ask(next) | :perform(next) | :rearrange(next) {
       order = next
       lay_out(tab, order)
     }
 
-    match step {
+    match move {
       :ask(_) => {
         tab.click("Ask the clerk")
         words = remark(tab) else panic("the clerk always answers")

@@ -10,7 +10,7 @@ import ../rules/case { Case }
 import ../rules/poses { Panel, rumples }
 import ./flat { LayFlatButton }
 import ./parts { PoseName, Stage }
-import ./patter { remark_on }
+import ./patter { quip_on }
 
 // Where the assessor is looking.
 pub type Gaze { pub readonly panel: Panel, pub readonly is_behind: Bool }
@@ -50,7 +50,7 @@ pub view Claimant(case: Case, edit gaze: Gaze) {
     class="claimant"
     tabindex="-1"
     aria-label="The claimant"
-    remark={if case.hides(@gaze.panel) { "It stays on." } else { remark_on(@gaze.panel) }}
+    quip={if case.hides(@gaze.panel) { "It stays on." } else { quip_on(@gaze.panel) }}
   >
     <Standing costume={@costume} gaze={edit @gaze}/>
     <TurnButton gaze={edit @gaze}/>

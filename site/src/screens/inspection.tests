@@ -61,9 +61,9 @@ test "turning him leaves the collar under the glass, and trades a panel that goe
     ("front", "back", "It stays on."),
   ] {
     tab.click(before)
-    if before == "collar" { expect tab.texts(css(".claimant .remark")) == [words] }
+    if before == "collar" { expect tab.texts(css(".claimant .quip")) == [words] }
     tab.click("Turn him around")
-    expect under_the_glass(tab) == after and tab.texts(css(".claimant .remark")) == [words]
+    expect under_the_glass(tab) == after and tab.texts(css(".claimant .quip")) == [words]
   }
 }
 

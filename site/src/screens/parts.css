@@ -19,7 +19,7 @@
 .stage { container-type: inline-size; position: relative; overflow: hidden; border: 2px solid var(--ink); box-shadow: var(--shadow); }
 .stage > :global(svg) { position: absolute; inset: 0; }
 
-.remark {
+.quip {
   position: absolute;
   top: 5%;
   left: 61%;
@@ -49,5 +49,5 @@
 
 /* A small stage has no room beside his head. */
 @container (max-width: 17rem) {
-  .remark { top: 1.9rem; right: 2%; left: auto; max-width: none; padding: 0.1rem 0.5rem; font-size: 0.8rem; }
+  .quip { top: 1.9rem; right: 2%; left: auto; max-width: none; padding: 0.1rem 0.5rem; font-size: 0.8rem; }
 }

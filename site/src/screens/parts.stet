@@ -14,10 +14,10 @@ pub view Warning(children: view()) {
 }
 
 // A frame for the ring, with something that he says. Its children may be placed in its corners.
-pub view Stage(remark: Str, children: view(), ...section) {
+pub view Stage(quip: Str, children: view(), ...section) {
   <section class="stage" ...>
     children()
-    if not remark.is_empty() { <p class="remark" key={remark}>{remark}</p> }
+    if not quip.is_empty() { <p class="quip" key={quip}>{quip}</p> }
   </section>
 }
 

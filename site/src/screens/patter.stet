@@ -1,8 +1,8 @@
-// His remarks, which are very brief.
+// The performer's quips, which are very brief.
 import ../rules/ledger { Docket }
 import ../rules/poses { Panel, Pose }
 
-pub table remark_on(panel: Panel) -> Str {
+pub table quip_on(panel: Panel) -> Str {
   :collar         => "Mind the chin."
   :left_shoulder  => "My left."
   :right_shoulder => "It clicks."
@@ -15,7 +15,7 @@ pub table remark_on(panel: Panel) -> Str {
   :tail           => "Be brief."
 }
 
-pub table remark_during(pose: Pose) -> Str {
+pub table quip_during(pose: Pose) -> Str {
   :owl        => "Hoo."
   :teapot     => "Milk?"
   :pretzel    => "Ah."
@@ -32,11 +32,11 @@ const denials: List<Text> = ["No.", "Not my shirt.", "I would remember.", "Amate
 const admissions: List<Text> = ["Yes.", "That is how.", "I regret nothing.", "Ta-da.", "Quite."]
 
 // The docket only stirs the choice, so its sum may wrap.
-pub fn closing_remark(is_right: Bool, docket: Docket) -> Text {
+pub fn closing_quip(is_right: Bool, docket: Docket) -> Text {
   claim never panics
 
-  remarks = if is_right { admissions } else { denials }
-  remarks[(docket.bill +% docket.wrong_theories).floor_mod(remarks.size)]
+  quips = if is_right { admissions } else { denials }
+  quips[(docket.bill +% docket.wrong_theories).floor_mod(quips.size)]
 }
 
 // The management is less brief.

@@ -8,7 +8,7 @@ import ../rules/poses { Pose }
 import ../rules/shirt { Shirt }
 import ./inspection { Gaze, Standing, TurnButton }
 import ./parts { Stage, next_tick, prefers_stillness }
-import ./patter { boast_of, closing_remark, remark_during }
+import ./patter { boast_of, closing_quip, quip_during }
 import ./theory { Card }
 import ./verdict { Discrepancies, Settlement }
 
@@ -18,16 +18,16 @@ pub view Performance(case: Case, theory: [Pose], docket: Docket, on.leave) {
   var holds_still = prefers_stillness()
 
   live scene = scene_at(theory, @time, holds_still: @holds_still)
-  live step = @scene.step
+  live current_place = @scene.place
   live done = @scene.done
   live is_over = @time >= running_time(theory)
   live differences = case.differences(theory)
   live ringed = @differences.filter(_ => @is_over)
   live costume = Costume { shirt: Shirt(theory[..@done]), ringed: @ringed }
-  live remark: Text = if @is_over {
-    closing_remark(@differences.is_empty(), docket)
-  } else if theory.get(@step) is some(pose) and @done > @step {
-    remark_during(pose)
+  live quip: Text = if @is_over {
+    closing_quip(@differences.is_empty(), docket)
+  } else if theory.get(@current_place) is some(pose) and @done > @current_place {
+    quip_during(pose)
   } else {
     ""
   }
@@ -54,12 +54,12 @@ pub view Performance(case: Case, theory: [Pose], docket: Docket, on.leave) {
   }
 
   <main class="performance">
-    <Stage class="evidence" remark="">
+    <Stage class="evidence" quip="">
       <Standing costume={Costume { shirt: case.evidence(), ringed: @ringed }} gaze={edit @gaze}/>
       <h2 class="placard">"The evidence"</h2>
       <TurnButton gaze={edit @gaze}/>
     </Stage>
-    <Stage id="performer" remark={@remark}>
+    <Stage id="performer" quip={@quip}>
       if @is_over {
         <Standing costume={@costume} gaze={edit @gaze}/>
       } else {
@@ -71,7 +71,7 @@ pub view Performance(case: Case, theory: [Pose], docket: Docket, on.leave) {
     </Stage>
     <section class="sheet outcome" aria-live="polite">
       if not @is_over {
-        <Announcement pose={theory.get(@step)}/>
+        <Announcement pose={theory.get(@current_place)}/>
         <button class="skip" autofocus on.click={advance(running_time(theory))}>
           "Skip to the end"
         </button>
@@ -90,7 +90,10 @@ pub view Performance(case: Case, theory: [Pose], docket: Docket, on.leave) {
     <section class="sheet running-order" aria-label="The running order">
       <ul class="cards" style.--count="{theory.size}">
         for place, pose in theory key pose {
-          <li aria-current={if place == @step { "step" }} class.waiting={place > @step}>
+          <li
+            aria-current={if place == @current_place { "step" }}
+            class.waiting={place > @current_place}
+          >
             <Card pose={pose} place={place}/>
           </li>
         }

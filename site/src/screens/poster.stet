@@ -88,7 +88,7 @@ view Rehearsal() {
     }
   }
 
-  <Stage class="vignette" remark={if @is_resting { "Good evening." } else { "" }}>
+  <Stage class="vignette" quip={if @is_resting { "Good evening." } else { "" }}>
     <Ring label="A solemn man irons the shirt that he's wearing">
       <Man stance={@scene.stance} costume={@costume}/>
     </Ring>

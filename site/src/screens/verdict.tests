@@ -48,7 +48,7 @@ const first_and_last: List<(Int, List<Pose>)> = [
   (Int.max_value() - 1, [:concertina, :archer, :owl, :magistrate, :teapot, :flamingo]),
 ]
 
-test "a performance ends in its verdict and a remark, however large the docket's numbers are" {
+test "a performance ends in its verdict and a quip, however large the docket's numbers are" {
   set_time_limit(120s)
   (bill, truth) = each(first_and_last)
   wrong_theories = each(0, 2, Int.max_value() - 1)
@@ -58,7 +58,7 @@ test "a performance ends in its verdict and a remark, however large the docket's
   tab = open_with_docket(Docket { bill, theory, wrong_theories, hints })
   perform(tab)
   expect tab.is_visible(if is_right { "Claim settled" } else { "Not the same shirt" })
-  expect tab.is_visible(css("#performer .remark"))
+  expect tab.is_visible(css("#performer .quip"))
   expect tab.is_visible(css(".seal-bronze")) == (is_right and max(wrong_theories, hints) > 2)
 }
 
