@@ -3,26 +3,28 @@ import storage
 import ./rules/clues { Remarks }
 import ./rules/ledger { Entry, Ledger }
 import ./rules/poses { Pose }
+import ./rules/repair { Copies, spare_ledger_of, spare_lessons_of }
 import ./rules/steps { Steps }
 import ./rules/worksheet { Change, Revision, Worksheet }
 
 const ledger_key = "self-ironing-ledger"
 
-// Earlier releases kept the ledger here, and a tab that's still open on one may yet add a seal.
-live earlier = storage.slot(ledger_key, Ledger {})
-
-// This area outlasts a browser that's killed.
-live saved = storage.slot(ledger_key, @earlier.value, area: :unsent)
-
-// A tab on an earlier release drops what the counts were for when it saves, so that's kept here
-// too.
-live spare = storage.slot("self-ironing-spare-ledger", Ledger {}, area: :unsent)
-
-// A tab on the last release drops the lessons from that copy as well.
+// rules/repair.stet says which old release each of these copies guards against.
+live local = storage.slot(ledger_key, Ledger {})
+live spare_ledger = storage.slot("self-ironing-spare-ledger", Ledger {}, area: :unsent)
 live spare_lessons = storage.slot("self-ironing-spare-lessons", Ledger {}, area: :unsent)
 
-pub live ledger =
-  @saved.value.with_help_of(@spare.value, @spare_lessons.value).with_seals_of(@earlier.value)
+live copies = Copies {
+  local: @local.value,
+  spare_ledger: @spare_ledger.value,
+  spare_lessons: @spare_lessons.value,
+}
+
+// The ledger starts from the local one, and is kept in an area that outlasts a browser that's
+// killed.
+live saved = storage.slot(ledger_key, @local.value, area: :unsent)
+
+pub live ledger = @copies.repair(@saved.value)
 
 pub fn arrange(bill: Int, theory: [Pose]) { enter(bill, :theory(theory)) }
 
@@ -38,22 +40,22 @@ pub fn note_step(bill: Int, applying: Steps) { enter(bill, :step(applying)) }
 
 // The entry goes in the newest ledger that's saved, since this tab's may be out of date.
 fn enter(bill: Int, entry: Entry) {
-  @spare.read_again()
+  @spare_ledger.read_again()
   @spare_lessons.read_again()
-  (spare_ledger, lessons, earlier_ledger) = (@spare.value, @spare_lessons.value, @earlier.value)
+  newest_copies = @copies
   @saved.change(it => {
-    it = it.with_help_of(spare_ledger, lessons).with_seals_of(earlier_ledger)
+    it = newest_copies.repair(it)
     it.enter(bill, entry)
   })
 
   if entry is :performance(_, _) | :question(_) | :step(_) {
-    @spare.set(@saved.value.unsettled())
-    @spare_lessons.set(@spare.value.having_lessons())
+    @spare_ledger.set(spare_ledger_of(@saved.value))
+    @spare_lessons.set(spare_lessons_of(@spare_ledger.value))
   }
 }
 
-// One bill's worksheet, with this tab's changes to it. It isn't in the ledger, since a tab on an
-// earlier release would drop it from there.
+// One bill's worksheet, with this tab's changes to it. It isn't in the ledger, since a tab on any
+// of the old releases would drop it from there.
 pub helper workings(bill: Int, poses: [Pose]) {
   var revisions = List<Revision>()
 

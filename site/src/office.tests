@@ -113,7 +113,7 @@ test "notes, a theory and a seal outlast a browser that's killed" {
   expect tab.is_visible(css(".seal-silver"))
 }
 
-test "what an earlier release saved is still there, before and after the next entry" {
+test "what an old release saved in local storage is still there, before and after the next entry" {
   is_open_already = each(false, true)
   tab = if is_open_already { open_tab("/?bill=1") } else { open_blank_tab() }
   tab.store(
@@ -139,7 +139,7 @@ test "what an earlier release saved is still there, before and after the next en
   ]
 }
 
-test "a seal that's earned in a tab of an earlier release is kept, and so are this tab's notes" {
+test "a seal that an old tab adds to local storage is kept, and so are this tab's notes" {
   tab = open_tab("/?bill=1")
   tab.type("Your notes", "Cuff?")
   settled = Docket { bill: 1, theory: [:flamingo, :teapot, :archer], is_settled: true }
@@ -149,8 +149,8 @@ test "a seal that's earned in a tab of an earlier release is kept, and so are th
   expect saved_dockets(tab) == [Docket { ..settled, jottings: "Cuff?", remarks: [:approval] }]
 }
 
-// An earlier release writes back only the fields that it knows.
-fn save_as_earlier_release(tab: BrowserTab) {
+// A release that keeps only counts writes back the ledger with just the fields that it knows.
+fn save_with_only_counts(tab: BrowserTab) {
   dockets = saved_dockets(tab).map(docket => Docket {
     ..docket,
     wrong_orders: [],
@@ -162,12 +162,12 @@ fn save_as_earlier_release(tab: BrowserTab) {
   save_dockets(tab, dockets)
 }
 
-test "help isn't charged again after a save in a tab that's still on an earlier release" {
+test "help isn't charged again after a save in an old tab that keeps only counts" {
   tab = open_tab("/?bill=1")
   for _ in 0..2 {
     tab.click("Ask the clerk")
     tab.click("Have him perform it")
-    save_as_earlier_release(tab)
+    save_with_only_counts(tab)
     tab.reload()
     expect tab.has_text(css(".clerk"), "So the Flamingo came before the Archer.")
   }
@@ -187,11 +187,11 @@ test "a ledger that can't be read is set aside, with the help that it had paid f
     == [Docket { bill: 1, jottings: "?", hints: 1, remarks: [first_remark] }]
 }
 
-test "a worksheet outlasts a browser that's killed, and a save in a tab of an earlier release" {
+test "a worksheet outlasts a browser that's killed, and a save in an old tab that keeps only counts" {
   tab = helpers.open_worksheet(1)
   helpers.cross(tab, ["Teapot 3"])
   tab.click("Ask the clerk")
-  save_as_earlier_release(tab)
+  save_with_only_counts(tab)
   crash(tab)
   tab.click("Worksheet")
   expect helpers.crosses(tab) == ["Teapot 3"]
@@ -252,28 +252,28 @@ test "a tab that missed a cross and a step asks about the newest grid, and isn't
   expect saved_dockets(tab) == [missed]
 }
 
-// The last release writes back the ledger and its spare copy, with only the fields that it knows.
-fn save_as_last_release(tab: BrowserTab) {
+// A release without lessons writes back both the ledger and the spare ledger.
+fn save_without_lessons(tab: BrowserTab) {
   dockets = saved_dockets(tab).map(docket => Docket { ..docket, taught_since: [], lessons: [] })
   for name in [key_of_ledger, key_of_spare_ledger] {
     tab.store(:unsent, name, json.encode(Ledger { dockets }))
   }
 }
 
-test "a step isn't charged again after a save in a tab that's still on an earlier release" {
+test "a step isn't charged again after a save in an old tab, with only counts or without lessons" {
   set_time_limit(120s)
   tab = helpers.open_worksheet(1)
-  is_last_release = each(false, true)
+  keeps_remarks = each(false, true)
   for _ in 0..2 {
     tab.click("Show me a step")
     helpers.cross(tab, ["Teapot 2"])
     tab.click("Show me a step")
     tab.click("Accept")
-    if is_last_release { save_as_last_release(tab) } else { save_as_earlier_release(tab) }
+    if keeps_remarks { save_without_lessons(tab) } else { save_with_only_counts(tab) }
     tab.reload()
     tab.click("Worksheet")
   }
 
   expect saved_dockets(tab)
-    == [Docket { bill: 1, hints: 2, remarks: if is_last_release { [first_remark] } else { [] } }]
+    == [Docket { bill: 1, hints: 2, remarks: if keeps_remarks { [first_remark] } else { [] } }]
 }

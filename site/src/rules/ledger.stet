@@ -14,8 +14,8 @@ pub data Docket {
   // How many remarks and steps have been paid for. The page calls them words from the clerk.
   hints: Int = 0,
   is_settled: Bool = false,
-  // These say what the counts were for. Earlier releases didn't keep them, so a count may be
-  // higher.
+  // The rest say what the counts were for. Some old releases didn't keep that (see repair.stet), so
+  // a count may be higher.
   wrong_orders: List<List<Pose>> = [],
   // The one that was heard most recently is last.
   remarks: List<Remark> = [],
@@ -23,7 +23,8 @@ pub data Docket {
   // remarks too, so that each is paid for once, but none of them is his last remark on a theory.
   // This name is saved, so it has to stay.
   taught_since: List<Remark> = [],
-  // What the other steps were about. The last release couldn't read a new kind of remark.
+  // What the other steps were about. They aren't remarks, since a release without lessons couldn't
+  // read a ledger that had a new kind of remark.
   lessons: List<Lesson> = [],
 }
 
@@ -149,101 +150,8 @@ pub proof fn a_repeat_is_free(
   claim if ledger.is_free(bill, entry) { ledger.after(later_bill, later).is_free(bill, entry) }
 }
 
-// Adds the seals that were only earned in the other ledger, each with its theory.
-pub fn Ledger.with_seals_of(self, other: Ledger) -> Ledger {
-  claim every bill: Int {
-    keeps_seals(result.docket(bill), @docket(bill), other.docket(bill))
-  }
-
-  var joined = copy self
-  for at, listed in other.dockets {
-    invariant every bill: Int {
-      if other.dockets[..at].any(docket => docket.bill == bill) {
-        keeps_seals(joined.docket(bill), @docket(bill), other.docket(bill))
-      } else {
-        joined.docket(bill) == @docket(bill)
-      }
-    }
-
-    (ours, theirs) = (@docket(listed.bill), other.docket(listed.bill))
-    if theirs.is_settled and not ours.is_settled {
-      joined.file(Docket {
-        ..theirs,
-        jottings: ours.jottings,
-        remarks: ours.remarks,
-        taught_since: ours.taught_since,
-        lessons: ours.lessons,
-      })
-    }
-  }
-
-  joined
-}
-
-spec fn keeps_seals(joined: Docket, ours: Docket, theirs: Docket) -> Bool {
-  if ours.seal() is none and theirs.seal() is not none {
-    joined.seal() == theirs.seal()
-      and joined.jottings == ours.jottings
-      and joined.remarks == ours.remarks
-      and joined.lessons == ours.lessons
-  } else {
-    joined == ours
-  }
-}
-
-// Only these bills can still be charged for, so only they need a spare copy.
-pub fn Ledger.unsettled(self) -> Ledger {
-  Ledger { dockets: @dockets.filter(docket => not docket.is_settled) }
-}
-
-pub fn Ledger.having_lessons(self) -> Ledger {
-  Ledger { dockets: @dockets.filter(docket => not docket.lessons.is_empty()) }
-}
-
-// Puts back the wrong orders, remarks and lessons that have been dropped since the spare copies
-// were made.
-pub fn Ledger.with_help_of(self, spare: Ledger, spare_lessons: Ledger) -> Ledger {
-  claim every bill: Int {
-    result.docket(bill).without_help().without_lessons()
-      == @docket(bill).without_help().without_lessons()
-  }
-
-  Ledger {
-    dockets: @dockets.map(docket => {
-      docket.with_help_of(spare.docket(docket.bill))
-        .with_lessons_of(spare_lessons.docket(docket.bill))
-    }),
-  }
-}
-
-spec fn Docket.without_help(self) -> Docket { Docket { ..self, wrong_orders: [], remarks: [] } }
-
-spec fn Docket.without_lessons(self) -> Docket { Docket { ..self, lessons: [] } }
-
-// A docket that's behind the spare was started afresh, and hasn't paid for that help.
-fn Docket.is_behind(self, spare: Docket) -> Bool {
-  @wrong_theories < spare.wrong_theories or @hints < spare.hints
-}
-
-fn Docket.with_lessons_of(take self, spare: Docket) -> Docket {
-  claim if self == spare.without_lessons() { result == spare }
-  claim if self != @without_lessons() { result == self }
-
-  if @is_behind(spare) or not @lessons.is_empty() { return self }
-
-  Docket { ..self, lessons: spare.lessons }
-}
-
-fn Docket.with_help_of(self, spare: Docket) -> Docket {
-  claim if self == spare.without_help() { result == spare }
-  claim if self != @without_help() { result == self }
-
-  if @is_behind(spare) or not @wrong_orders.is_empty() or not @remarks.is_empty() { return self }
-
-  Docket { ..self, wrong_orders: spare.wrong_orders, remarks: spare.remarks }
-}
-
-fn Ledger.file(edit self, docket: Docket) {
+// Replaces the docket of the same bill.
+pub fn Ledger.file(edit self, docket: Docket) {
   claim @docket(docket.bill) == docket
   claim every bill: Int {
     bill == docket.bill or @docket(bill) == (old self).docket(bill)

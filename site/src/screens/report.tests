@@ -26,7 +26,7 @@ test "the report comes with the verdict, and doesn't give it away beforehand" {
   expect tab.is_visible("Report") and tab.is_visible(css(".seal-gold"))
 }
 
-test "a bill that the last release settled has its report, which changes nothing" {
+test "a bill that a release without lessons settled has its report, which changes nothing" {
   set_time_limit(120s)
   tab = helpers.open_worksheet(12)
   cross(tab, ["Scorpion 2"])
