@@ -2,6 +2,7 @@
 import browser
 import widgets/tabs
 import ../rules/case { Case }
+import ./focus
 import ./parts { Warning }
 import ./shape
 import ./signposts { Signposts }
@@ -44,9 +45,9 @@ pub view Desk(
     var focused = document.active_element else return
 
     // The tabs or the signposts are about to go, so the focus goes on to where they lead.
-    if focused.closest("#leaves") is not none { return shape.focus_in_view(@leaf.name) }
+    if focused.closest("#leaves") is not none { return focus.move_to(@leaf.name) }
     if focused.get_attribute("data-leads-to") is some(id) {
-      shape.focus_in_view(id)
+      focus.move_to(id)
       focused = document.get_element_by_id(id) else panic("a signpost leads somewhere")
     }
 

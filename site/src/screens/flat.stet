@@ -1,47 +1,29 @@
 // The leaflet that shows all ten panels side by side.
-import browser
 import icons { Icon }
 import ../art/swatch { CoveredSwatch, Swatch, describe }
 import ../rules/case { Case }
 import ../rules/poses { Panel }
 import ../rules/shirt { Cloth }
 import ../rules/spread { Piece, spread_out }
-import ./masthead { Leaflet }
+import ./leaflet { Leaflet, opener }
 
 pub view LayFlatButton(case: Case, on.choose: Panel) {
-  var is_open = false
+  live leaflet = opener("lay-flat")
 
-  // Some browsers don't focus a button that's clicked, so the dialog alone wouldn't go back to it.
-  fn close() {
-    @is_open = false
-    Window.focus("lay-flat")
-  }
-
-  <button
-    id="lay-flat"
-    class="lay-flat"
-    on.click={@is_open = true}
-    on.mount={window.on_mousedown(press => keep_the_focus(press))}
-  >
+  <button id="lay-flat" class="lay-flat" on.click={@leaflet.open()}>
     <Icon name={icons.layout_grid}/>"Lay it out flat"
   </button>
-  if @is_open {
-    <Leaflet title="The shirt, laid flat" is_broad={true} on.close={close()}>
+  if @leaflet.is_open {
+    <Leaflet title="The shirt, laid flat" is_broad={true} on.close={@leaflet.close()}>
       <FlatShirt
         case={case}
         on.choose={
           on.choose(value)
-          close()
+          @leaflet.close()
         }
       />
     </Leaflet>
   }
-}
-
-// The second half of a double click on a panel lands on whatever the leaflet covered. Stet drops
-// that click, but its press would still take the focus.
-fn keep_the_focus(press: MouseEvent) {
-  if press.detail > 1 and document.active_element?.id == "lay-flat" { press.prevent_default() }
 }
 
 view FlatShirt(case: Case, on.choose: Panel) {

@@ -1,11 +1,10 @@
 // The top of a bill's screen.
 import icons { Icon }
-import widgets/dialog
 import ../art/woodtype { WoodType }
 import ../rules/bills { Bill }
 import ./handbook { Handbook }
+import ./leaflet { Leaflet }
 import ./programme { Programme }
-import ./shape
 
 pub view Masthead(number: Int, bill: Bill) {
   var shows_handbook = false
@@ -39,17 +38,4 @@ pub view Masthead(number: Int, bill: Bill) {
       <Programme on.choose={@shows_programme = false}/>
     </Leaflet>
   }
-}
-
-pub view Leaflet(title: Str, is_broad: Bool = false, on.close, children: view()) {
-  // The browser gives the focus back without scrolling, though the window may have changed shape.
-  task show_the_focus_on_closing {
-    on_exit(() => shape.show_the_focus())
-    await until false
-  }
-
-  <dialog.Dialog class="leaflet" class.broad={is_broad} aria-label={title} on.close={on.close()}>
-    <header><h2>{title}</h2><button on.click={on.close()}>"Close"</button></header>
-    children()
-  </dialog.Dialog>
 }

@@ -4,7 +4,7 @@ import ../rules/case { Case }
 import ../rules/report { report_on }
 import ../rules/steps { Step }
 import ./grid { PrintedGrid }
-import ./masthead { Leaflet }
+import ./leaflet { Leaflet }
 import ./parts { PoseName }
 
 // Only draw this for a settled bill, since it gives the answer away.
