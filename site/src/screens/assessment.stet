@@ -5,8 +5,10 @@ import ../rules/bills { Bill, BillNumber }
 import ../rules/poses { Pose }
 import ../rules/reasoning { Grid }
 import ../rules/steps { Step }
-import ./desk { Desk, Leaf }
+import ./desk { Desk }
+import ./ids
 import ./inspection { Claimant, Gaze, Glass }
+import ./leaves { Leaf }
 import ./papers { Papers }
 import ./parts { Rosette }
 import ./performance { Performance }
@@ -17,7 +19,7 @@ import ./worksheet { WorksheetPage }
 
 pub view Assessment(number: BillNumber, bill: Bill) {
   var gaze = Gaze()
-  var leaf = Leaf.papers
+  var leaf = Leaf.memo
   var is_placing = false
   var draft_pin = (bill.case.poses[0], bill.case.poses[1])
 
@@ -107,7 +109,7 @@ pub view Assessment(number: BillNumber, bill: Bill) {
           </WorksheetPage>
         }
       </Desk>
-      <section id="theory" class="sheet theory" tabindex="-1">
+      <section id={ids.theory} class="sheet theory" tabindex="-1">
         <header>
           <h2>"Your theory"</h2>
           if @docket.seal() is some(seal) {
@@ -122,7 +124,7 @@ pub view Assessment(number: BillNumber, bill: Bill) {
             <Icon name={icons.play}/>"Have him perform it"
           </button>
         </header>
-        <div id="cards">
+        <div id={ids.cards}>
           <Cards
             theory={@theory}
             inspected={@gaze.panel}

@@ -9,6 +9,7 @@ import ../art/swatch { CoveredSwatch, Swatch }
 import ../rules/case { Case }
 import ../rules/poses { Panel, rumples }
 import ./flat { LayFlatButton }
+import ./ids
 import ./parts { PoseName, Stage }
 import ./patter { quip_on }
 
@@ -46,7 +47,7 @@ pub view Claimant(case: Case, edit gaze: Gaze) {
   }
 
   <Stage
-    id="claimant"
+    id={ids.claimant}
     class="claimant"
     tabindex="-1"
     aria-label="The claimant"
@@ -87,7 +88,7 @@ pub view Glass(case: Case, edit gaze: Gaze) {
   live cloth = case.evidence().cloth(@panel)
   live rumplers = case.poses.filter(pose => rumples(pose, @panel))
 
-  <section id="glass" class="sheet glass" tabindex="-1">
+  <section id={ids.glass} class="sheet glass" tabindex="-1">
     <header>
       <h2>"Under the glass"</h2>
       <LayFlatButton case={case} on.choose={@gaze.look_at(value)}/>

@@ -6,10 +6,18 @@ import ../rules/bills { Bill }
 import ../rules/poses { Pose, trapeze }
 import ../rules/shirt { Cloth }
 import ../rules/testimony { Statement }
+import ./ids
+import ./leaves { on_leaves }
 
 pub view Papers(bill: Bill, jottings: Text, on.jot: Text) {
   // It takes the focus, so that the keys can scroll it.
-  <section id="papers" class="sheet papers" aria-label="Memo, statements and notes" tabindex="0">
+  <section
+    id={ids.papers}
+    class="sheet papers"
+    data-leaves={on_leaves([:memo])}
+    aria-label="Memo, statements and notes"
+    tabindex="0"
+  >
     <h2>"Memo from the Company"</h2>
     <p>{bill.memo}</p>
     if bill.case.statements.is_empty() {

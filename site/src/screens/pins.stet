@@ -2,6 +2,8 @@
 import icons { Icon }
 import ../rules/poses { Pose }
 import ../rules/worksheet { Change, Pin }
+import ./ids
+import ./leaves { on_leaves }
 import ./parts { Warning }
 
 // `order` is how the cards lie, and `draft` is the pin that's being made.
@@ -22,7 +24,14 @@ pub view Pinboard(
     Window.scroll_into_view("pin-{first.name}-{second.name}")
   }
 
-  <div id="pins" class="pinboard" role="group" aria-label="The pinboard" tabindex="-1">
+  <div
+    id={ids.pinboard}
+    class="pinboard"
+    data-leaves={on_leaves([:pins])}
+    role="group"
+    aria-label="The pinboard"
+    tabindex="-1"
+  >
     <form on.submit={pin_up()}>
       <PoseChoice label="The earlier pose" poses={poses} pose={edit @draft.0}/>
       <i>"before"</i>

@@ -133,6 +133,19 @@ test "when a turn takes away a sheet's tab, the focus goes to that sheet, which 
   }
 }
 
+test "if Undo or Wipe has the focus through a turn, the grid or the pins stay on top" {
+  set_time_limit(120s)
+  button = each("Undo", "Wipe")
+  tab = open_with_a_pin()
+  for (before, after) in [("Pins", "Pins"), ("Worksheet", "Worksheet"), ("Memo", "Worksheet")] {
+    tab.click(before)
+    tab.resize(820, 1180)
+    tab.focus(button)
+    tab.resize(1366, 650)
+    expect tab.is_focused(button) and tab.texts(css(".leaves [aria-selected=true]")) == [after]
+  }
+}
+
 test "Tab follows the layout of the window's new shape" {
   tab = open_in_window(1, (1180, 820))
   tab.click("Worksheet")

@@ -3,8 +3,9 @@ import icons { Icon }
 import ../office
 import ../rules/poses { Pose }
 import ../rules/reasoning { Square }
-import ./desk { Leaf }
 import ./grid { PencilGrid }
+import ./ids
+import ./leaves { Leaf, on_leaves }
 import ./pins { Pinboard }
 
 // `order` is how the cards lie, and the children go beside the grid.
@@ -30,17 +31,29 @@ pub view WorksheetPage(
     }
   }
 
-  <section id="worksheet" class="sheet worksheet" tabindex="-1" aria-label="Your worksheet">
+  <section
+    id={ids.worksheet}
+    class="sheet worksheet"
+    data-leaves={on_leaves([:grid])}
+    tabindex="-1"
+    aria-label="Your worksheet"
+  >
     <header>
       <h2>"Your worksheet"</h2>
-      if leaves.has(:worksheet) { <Tools is_placing={edit @is_placing}/> }
+      if leaves.has(:grid) { <Tools is_placing={edit @is_placing}/> }
       // A button that's really disabled would drop the focus.
-      <button aria-disabled={not workings.can_undo} on.click={workings.undo()}>
+      <button
+        data-leaves={on_leaves([:grid, :pins])}
+        aria-disabled={not workings.can_undo}
+        on.click={workings.undo()}
+      >
         <Icon name={icons.undo_2}/>"Undo"
       </button>
-      <button on.click={workings.make(:wipe)}><Icon name={icons.eraser}/>"Wipe"</button>
+      <button data-leaves={on_leaves([:grid, :pins])} on.click={workings.make(:wipe)}>
+        <Icon name={icons.eraser}/>"Wipe"
+      </button>
     </header>
-    if leaves.has(:worksheet) {
+    if leaves.has(:grid) {
       <div class="figuring">
         <PencilGrid poses={poses} grid={@grid} ringed={ringed} on.press={press(value)}/>
         children()
