@@ -28,6 +28,10 @@ pub fn Worksheet.pins_among(self, poses: [Pose]) -> List<Pin> {
   poses.flat_map(first => poses.map(second => Pin { first, second })).filter(pin => @pins.has(pin))
 }
 
+pub fn Worksheet.count_broken_pins(self, poses: [Pose], order: [Pose]) -> Int {
+  @pins_among(poses).count(pin => pin.is_broken_by(order))
+}
+
 pub type Change =
   | cross_out(List<Square>)
   | clear(Square)

@@ -8,33 +8,15 @@
 
 .assessment > :global(section) { scroll-margin-top: 0.5rem; outline-color: var(--paper); }
 
-/* A card that slid into place from past the window's side would widen a phone's page, and move it. */
-.theory { grid-column: 1 / -1; padding-top: 0.5rem; overflow-x: clip; }
-.theory header { display: flex; flex-wrap: wrap; align-items: center; gap: 0.4rem 0.75rem; }
-.prompt { flex: 1 1 16rem; }
-.instruction { color: var(--faded-ink); font-style: italic; }
-
-.clerk {
-  padding: 0 0.6rem;
-  border-left: 4px solid var(--pencil);
-  background: var(--linen);
-  color: var(--navy);
-  font-size: 0.94rem;
-  line-height: 1.2;
-}
-
 /* A laptop has width to spare and no height, so the glass is wider and shorter. */
 @media (min-width: 80rem) and (max-height: 54rem) {
   .assessment { grid-template: 1fr auto / minmax(0, 5.3fr) minmax(0, 3.5fr) minmax(0, 5.6fr); gap: 0.6rem; }
-  .theory { padding-bottom: 0.5rem; }
 }
 
 /* On a tablet the papers go along the top, and on a phone everything is in one column. */
 @media (max-width: 62rem) {
   .assessment { grid-template: auto minmax(24rem, auto) / minmax(0, 1fr) minmax(0, 1fr); }
   .assessment { padding-bottom: var(--signposts-height); }
-  .prompt { flex-basis: 70%; }
-  .theory button { flex: auto; }
   .assessment > :global(:is(.papers, .worksheet)) { grid-column: 1 / -1; }
 }
 

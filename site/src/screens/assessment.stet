@@ -1,27 +1,26 @@
 // The screen on which one bill is assessed.
-import icons { Icon }
 import ../office
 import ../rules/bills { Bill, BillNumber }
 import ../rules/poses { Pose }
-import ../rules/reasoning { Grid }
-import ../rules/steps { Step }
 import ./desk { Desk }
 import ./ids
 import ./inspection { Claimant, Gaze, Glass }
 import ./leaves { Leaf }
 import ./papers { Papers }
-import ./parts { Rosette }
 import ./performance { Performance }
-import ./report { ReportButton }
 import ./theory { Cards }
-import ./tutor { Tutor }
-import ./worksheet { WorksheetPage }
+import ./theory_sheet { TheorySheet }
+import ./tutor { Tutor, tutorial }
+import ./worksheet { InHand, WorksheetPage }
 
 pub view Assessment(number: BillNumber, bill: Bill) {
+  // A performance takes the desk's place, and one leaf takes another's. These are kept here so that
+  // they outlast both.
   var gaze = Gaze()
   var leaf = Leaf.memo
-  var is_placing = false
-  var draft_pin = (bill.case.poses[0], bill.case.poses[1])
+  var in_hand = InHand(bill.case.poses)
+  live workings = office.workings(number, bill.case.poses)
+  live tutoring = tutorial(number, bill.case, @workings, on.point_at: @gaze.look_at(value))
 
   // This is a copy, so that another tab can't change a theory while he's performing it.
   var on_stage: List<Pose>? = none
@@ -29,34 +28,10 @@ pub view Assessment(number: BillNumber, bill: Bill) {
   // The order that shows while a card is lifted.
   var carried: List<Pose>? = none
 
-  // The clerk's last step, with the grid that it was for.
-  var last_step: (Step, Grid)? = none
-
   live docket = office.ledger.docket(number)
   live theory = @docket.theory_for(bill.case)
   live remark = @docket.remark_on_show(bill.case)
-  live workings = office.workings(number, bill.case.poses)
-  live grid = @workings.sheet.grid
-  live step: Step? = if @last_step is some((step, grid)) and grid == @grid { step } else { none }
   live order: List<Pose> = @carried else @theory
-  live broken_pins =
-    @workings.sheet.pins_among(bill.case.poses).count(pin => pin.is_broken_by(@order))
-
-  // Otherwise Undo would bring the rings back.
-  task forget_a_stale_step {
-    run while @last_step is not none and @step is none
-
-    @last_step = none
-  }
-
-  fn ask_for_step() {
-    @workings.read_again()
-    applying = bill.case.steps_from(@grid)
-    office.note_step(number, applying)
-    chosen = @docket.step_among(applying)
-    @last_step = (chosen, @grid)
-    if chosen is :ruling(:clue(:seen(finding)), _) { @gaze.look_at(finding.panel) }
-  }
 
   fn ask_clerk() {
     office.note_question(number, bill.case.remarks_on(@theory))
@@ -76,12 +51,16 @@ pub view Assessment(number: BillNumber, bill: Bill) {
       docket={@docket}
       on.leave={
         @on_stage = none
-        Window.focus("perform")
+        Window.focus(ids.perform)
       }
     />
   } else {
     <main class="assessment">
-      <Desk case={bill.case} leaf={edit @leaf} broken_pins={@broken_pins}>
+      <Desk
+        case={bill.case}
+        leaf={edit @leaf}
+        broken_pins={@workings.sheet.count_broken_pins(bill.case.poses, @order)}
+      >
         view papers() {
           <Papers bill={bill} jottings={@docket.jottings} on.jot={office.jot(number, value)}/>
         }
@@ -95,58 +74,34 @@ pub view Assessment(number: BillNumber, bill: Bill) {
             order={@order}
             workings={@workings}
             leaves={leaves}
-            is_placing={edit @is_placing}
-            draft_pin={edit @draft_pin}
-            ringed={@step?.ringed() else []}
+            in_hand={edit @in_hand}
+            ringed={@tutoring.step?.ringed() else []}
           >
             <Tutor
               poses={bill.case.poses}
-              step={@step}
+              step={@tutoring.step}
               is_settled={@docket.is_settled}
-              on.ask={ask_for_step()}
+              on.ask={@tutoring.ask()}
               on.accept={@workings.make(value)}
             />
           </WorksheetPage>
         }
       </Desk>
-      <section id={ids.theory} class="sheet theory" tabindex="-1">
-        <header>
-          <h2>"Your theory"</h2>
-          if @docket.seal() is some(seal) {
-            <Rosette seal={seal}/>
-            <ReportButton case={bill.case}/>
-          }
-          <Prompt clerk_says={@remark?.words(bill.case.poses)}/>
-          <button data-puts-down on.click={ask_clerk()}>
-            <Icon name={icons.lightbulb}/>"Ask the clerk"
-          </button>
-          <button id="perform" class="primary" data-puts-down on.click={perform()}>
-            <Icon name={icons.play}/>"Have him perform it"
-          </button>
-        </header>
-        <div id={ids.cards}>
-          <Cards
-            theory={@theory}
-            inspected={@gaze.panel}
-            grid={@grid}
-            carried={edit @carried}
-            on.arrange={office.arrange(number, value)}
-          />
-        </div>
-      </section>
+      <TheorySheet
+        case={bill.case}
+        seal={@docket.seal()}
+        remark={@remark}
+        on.ask={ask_clerk()}
+        on.perform={perform()}
+      >
+        <Cards
+          theory={@theory}
+          inspected={@gaze.panel}
+          grid={@workings.sheet.grid}
+          carried={edit @carried}
+          on.arrange={office.arrange(number, value)}
+        />
+      </TheorySheet>
     </main>
   }
-}
-
-view Prompt(clerk_says: Text?) {
-  <div class="prompt" role="status">
-    if clerk_says is some(words) {
-      <p class="clerk"><b>"The clerk coughs. "</b><q>{words}</q></p>
-    } else {
-      <p class="instruction">
-        "Drag the poses into the order in which he did them, first to last. "
-        "Right first time, without the clerk, earns gold."
-      </p>
-    }
-  </div>
 }

@@ -6,3 +6,4 @@ pub const worksheet = "worksheet"
 pub const pinboard = "pins"
 pub const theory = "theory"
 pub const cards = "cards"
+pub const perform = "perform"

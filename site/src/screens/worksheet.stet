@@ -8,6 +8,14 @@ import ./ids
 import ./leaves { Leaf, on_leaves }
 import ./pins { Pinboard }
 
+// The tool that's chosen, and the pin that's being made. Neither is saved, and the sheet isn't
+// always drawn, so its caller keeps them for it.
+pub type InHand { is_placing: Bool, draft_pin: (Pose, Pose) }
+
+pub fn InHand.new(poses: [Pose]) -> InHand {
+  InHand { is_placing: false, draft_pin: (poses[0], poses[1]) }
+}
+
 // `order` is how the cards lie, and the children go beside the grid.
 pub view WorksheetPage(
   poses: [Pose],
@@ -15,14 +23,13 @@ pub view WorksheetPage(
   workings: office.workings,
   leaves: [Leaf],
   ringed: [Square],
-  edit is_placing: Bool,
-  edit draft_pin: (Pose, Pose),
+  edit in_hand: InHand,
   children: view(),
 ) {
   live grid = workings.sheet.grid
 
   fn press(square: Square) {
-    if @is_placing {
+    if @in_hand.is_placing {
       workings.make(:place(square))
     } else if @grid.struck.has(square) {
       workings.make(:clear(square))
@@ -40,7 +47,7 @@ pub view WorksheetPage(
   >
     <header>
       <h2>"Your worksheet"</h2>
-      if leaves.has(:grid) { <Tools is_placing={edit @is_placing}/> }
+      if leaves.has(:grid) { <Tools is_placing={edit @in_hand.is_placing}/> }
       // A button that's really disabled would drop the focus.
       <button
         data-leaves={on_leaves([:grid, :pins])}
@@ -65,7 +72,7 @@ pub view WorksheetPage(
         poses={poses}
         pins={workings.sheet.pins_among(poses)}
         order={order}
-        draft={edit @draft_pin}
+        draft={edit @in_hand.draft_pin}
         on.change={workings.make(value)}
       />
     }
