@@ -1,5 +1,5 @@
 import test_tabs { css, open_tab, wait }
-import ./screens/helpers { card_titles, open_with_theory, perform, settle }
+import ./screens/helpers { card_titles, open_with_theory, perform, settle, under_the_glass }
 import ./screens/windows { laptop, open_in_window }
 
 with test_tabs
@@ -10,6 +10,18 @@ test "the poster leads to the first bill, and Back leads to the poster" {
   expect tab.is_visible("Bill 1: Pressbury")
   tab.back()
   expect tab.is_visible("Examine the claimant")
+}
+
+test "bill 1 is settled with gold, just as README.md shows" {
+  set_time_limit(120s)
+  tab = open_in_window(1, laptop)
+  expect under_the_glass(tab) == "right cuff"
+  expect tab.attribute(css(".glass .swatch"), "aria-label") == "Archer across Teapot."
+  expect tab.texts(css(".glass dd:first-of-type")) == ["Flamingo"]
+  tab.drag(css(".cards h3", text: "Archer"), css(".cards h3", text: "Teapot"))
+  expect card_titles(tab) == ["Flamingo", "Teapot", "Archer"]
+  perform(tab)
+  expect tab.is_visible("Claim settled") and tab.is_visible(css(".seal-gold"))
 }
 
 test "the man on the poster gets through his whole act" {
