@@ -5,7 +5,8 @@ import ./rules/findings { Finding }
 import ./rules/ledger { Docket }
 import ./screens/helpers
 import ./screens/saved {
-  key_of_ledger, key_of_spare_ledger, key_of_worksheet, save_dockets, saved_ledger,
+  key_of_ledger, key_of_spare_ledger, key_of_spare_lessons, key_of_worksheet, save_dockets,
+  saved_ledger,
 }
 import ./screens/windows { laptop, open_in_window }
 
@@ -276,4 +277,19 @@ test "a step isn't charged again after a save in an old tab, with only counts or
 
   expect saved_dockets(tab)
     == [Docket { bill: 1, hints: 2, remarks: if keeps_remarks { [first_remark] } else { [] } }]
+}
+
+test "a tab that missed both some help and an old tab's save takes that help from the spare copies" {
+  counted = Docket { bill: 1, hints: 2 }
+  helped = Docket { ..counted, remarks: [first_remark], lessons: [:bookkeeping] }
+  tab = open_tab_that_missed(counted)
+  for (key, spare) in [
+    (key_of_spare_ledger, Docket { ..helped, lessons: [] }),
+    (key_of_spare_lessons, helped),
+  ] {
+    tab.store(:unsent, key, json.encode(Ledger { dockets: [spare] }), is_heard: false)
+  }
+
+  tab.click("Ask the clerk")
+  expect saved_dockets(tab) == [helped]
 }

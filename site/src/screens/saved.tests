@@ -7,6 +7,7 @@ import ../rules/worksheet { Worksheet }
 
 pub const key_of_ledger = "self-ironing-ledger"
 pub const key_of_spare_ledger = "self-ironing-spare-ledger"
+pub const key_of_spare_lessons = "self-ironing-spare-lessons"
 
 pub fn key_of_worksheet(bill: Int) -> Text { "self-ironing-worksheet-{bill}" }
 
